@@ -1,0 +1,26 @@
+import random
+
+// These values were worked out with Python's integers. If they change, then summaries that are
+// already in use can no longer be compared with new ones.
+test "a known summary" {
+  expect summarize([0, 7, Int.max_value()], 1) == Summary {
+    file_count: 3,
+    values: [
+      17702912872868418333, 18348329249380425834, 13688258771450018533, 3722701439077196436,
+      6898401321676543870, 4768614349833476520,
+    ],
+  }
+}
+
+expect summarize([], 0) == Summary { file_count: 0, values: [1, 1, 1, 1, 1] }
+
+test "the order of the list doesn't matter" (files: List<FileNumber>, capacity: u8, seed: Int) {
+  var shuffled = copy files, rng = random.new(seed)
+  rng.shuffle(edit shuffled)
+  expect summarize(shuffled, capacity) == summarize(files, capacity)
+}
+
+test "a longer summary starts with a shorter one" (files: List<FileNumber>, capacity: u8) {
+  shorter = summarize(files, capacity).values
+  expect summarize(files, Int(capacity) + 3).values[..shorter.size] == shorter
+}
