@@ -1,4 +1,5 @@
 // Arithmetic modulo a 64-bit prime.
+part proofs/prime
 
 // 2^64 - 2^32 + 1. It leaves room above the largest Int, and its shape lets a product be reduced
 // without dividing.
@@ -23,6 +24,7 @@ pub fn subtract(a: Element, b: Element) -> Element {
 
 pub fn multiply(a: Element, b: Element) -> Element {
   claim result == a * b % prime
+  claim if a != 0 and b != 0 { result != 0 } by { product_is_nonzero(a, b) }
 
   reduce(a.mul_high(b), a *% b)
 }
@@ -37,16 +39,26 @@ fn reduce(high: u64, low: u64) -> Element {
   add(subtract(bottom, top), middle * two_to_64_reduced)
 }
 
-// By Fermat's little theorem, this is a^(prime - 2).
+// Multiplying `rest` by -(prime / rest) leaves prime % rest, which is smaller and is never 0. That
+// reaches 1 in about 44 steps.
 pub fn inverse(a: Nonzero) -> Element {
   claim a * result % prime == 1
+  claim never panics
+  claim terminates
 
-  var power: Element = 1
-  for bit in reverse 0..64 {
-    power = multiply(power, power)
-    if ((prime - 2) >> bit) & 1 == 1 { power = multiply(power, a) }
+  var rest: u64 = a, product: Element = 1
+  while rest > 1 {
+    invariant 0 < rest < prime and a * product % prime == rest
+    decreases rest
+
+    proof has_no_divisor(rest)
+    step = prime - prime / rest
+    proof product_of_remainders(a * product, step, prime)
+    proof product_of_remainders(product * step, a, prime)
+    proof division_is_unique(rest * step, prime, rest - 1, prime % rest)
+    product = multiply(product, step)
+    rest = prime % rest
   }
 
-  if multiply(a, power) != 1 { panic("every number but 0 has an inverse modulo a prime") }
-  power
+  product
 }

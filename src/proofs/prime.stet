@@ -1,0 +1,148 @@
+// Proves that the modulus is prime, by the argument behind Proth's theorem. The number `witness`
+// has order 2^32 modulo every divisor of the modulus, so each divisor is above 2^32. Two such
+// numbers multiply to more than the modulus.
+part of field
+
+const witness = 1_753_635_133_440_165_772  // 7^(2^32 - 1), reduced
+
+// x^(2^times), reduced.
+spec fn squared(x: Int, times: Int, modulus: Int) -> Int {
+  require modulus > 0
+  decreases times
+
+  if times <= 0 { x % modulus } else { squared(x * x % modulus, times - 1, modulus) }
+}
+
+pub proof fn product_of_remainders(a: Int, b: Int, modulus: Int) {
+  require a >= 0, b >= 0, modulus > 0
+  claim (a % modulus) * b % modulus == a * b % modulus
+
+  division_is_unique(
+    a * b,
+    modulus,
+    a / modulus * b + (a % modulus) * b / modulus,
+    (a % modulus) * b % modulus,
+  )
+}
+
+proof fn squared_is_power(x: Int, times: Int, modulus: Int) {
+  require x >= 0, times >= 0, modulus > 0
+  decreases times
+  claim squared(x, times, modulus) == x.power(pow2(times)) % modulus
+
+  if times > 0 {
+    squared_is_power(x * x % modulus, times - 1, modulus)
+    power_of_remainder(x * x, pow2(times - 1), modulus)
+    power_of_power(x, 2, pow2(times - 1))
+    prove x.power(2) == x * x
+  }
+}
+
+proof fn power_of_one(k: Int) {
+  decreases k
+  claim 1.power(k) == 1
+
+  if k > 0 { power_of_one(k - 1) }
+}
+
+proof fn power_of_minus_one(k: Int, modulus: Int) {
+  require k >= 0, modulus > 2
+  decreases k
+  claim (modulus - 1).power(k) % modulus == if k % 2 == 0 { 1 } else { modulus - 1 }
+
+  if k > 0 {
+    power_of_minus_one(k - 1, modulus)
+    product_of_remainders((modulus - 1).power(k - 1), modulus - 1, modulus)
+    division_is_unique((modulus - 1) * (modulus - 1), modulus, modulus - 2, 1)
+  }
+}
+
+// If x^(2^n) is -1, then no power of x below the 2^(n + 1)th is 1.
+proof fn has_full_order(x: Int, n: Int, k: Int, modulus: Int) {
+  require x > 0, n >= 0, modulus > 2, 0 < k < 2 * pow2(n)
+  require x.power(pow2(n)) % modulus == modulus - 1
+  decreases n
+  claim x.power(k) % modulus != 1
+
+  if k % 2 == 0 {
+    power_of_power(x, 2, pow2(n - 1))
+    power_of_power(x, 2, k / 2)
+    has_full_order(x.power(2), n - 1, k / 2, modulus)
+  } else {
+    power_of_power(x, k, pow2(n))
+    power_of_power(x, pow2(n), k)
+    power_of_remainder(x.power(k), pow2(n), modulus)
+    power_of_remainder(x.power(pow2(n)), k, modulus)
+    power_of_minus_one(k, modulus)
+    power_of_one(pow2(n))
+  }
+}
+
+// If two of the powers were equal, multiplying both up to the 2^32nd would give a lower one of 1.
+proof fn powers_differ(x: Int, i: Int, j: Int, modulus: Int) {
+  require x > 0, modulus > 2, 0 <= i < j < 1 << 32, x.power(1 << 31) % modulus == modulus - 1
+  claim x.power(i) % modulus != x.power(j) % modulus
+
+  rest = (1 << 32) - j
+  power_of_power(x, 1 << 31, 2)
+  power_of_remainder(x.power(1 << 31), 2, modulus)
+  power_of_minus_one(2, modulus)
+  power_of_sum(x, i, rest)
+  power_of_sum(x, j, rest)
+  product_of_remainders(x.power(i), x.power(rest), modulus)
+  product_of_remainders(x.power(j), x.power(rest), modulus)
+  has_full_order(x, 31, i + rest, modulus)
+}
+
+spec fn reduced_power(x: Int, k: Int, modulus: Int) -> Int {
+  if modulus > 0 { x.power(k) % modulus } else { 0 }
+}
+
+proof fn modulus_is_large(x: Int, count: Int, modulus: Int) {
+  require x > 0, modulus > 2, 0 <= count <= 1 << 32, x.power(1 << 31) % modulus == modulus - 1
+  claim modulus >= count
+
+  prove every j in 0..count {
+    every i in 0..j { x.power(i) % modulus != x.power(j) % modulus }
+  } by {
+    powers_differ(x, i, j, modulus)
+  }
+
+  pigeonhole_in_range(range_list(0, count), i => reduced_power(x, i, modulus), 0, modulus)
+}
+
+proof fn divisor_is_large(x: Int, divisor: Int, other: Int) {
+  require x > 0, divisor > 1, divisor * other == prime, squared(x, 31, prime) == prime - 1
+  claim divisor >= 1 << 32
+
+  squared_is_power(x, 31, prime)
+  n = x.power(1 << 31)
+  division_is_unique(n, divisor, (n / prime + 1) * other - 1, divisor - 1)
+  modulus_is_large(x, 1 << 32, divisor)
+}
+
+pub proof fn has_no_divisor(n: Int) {
+  require 1 < n < prime
+  claim prime % n != 0
+
+  prove squared(witness, 31, prime) == prime - 1 by { unfold squared(witness, 31, prime) 32 }
+
+  if prime % n == 0 {
+    divisor_is_large(witness, n, prime / n)
+    divisor_is_large(witness, prime / n, n)
+  }
+}
+
+// It follows the same steps as `inverse`.
+pub proof fn product_is_nonzero(a: Int, b: Int) {
+  require 0 < a < prime, 0 < b < prime
+  decreases a
+  claim a * b % prime != 0
+
+  if a > 1 {
+    has_no_divisor(a)
+    product_is_nonzero(prime % a, b)
+    prove prime % a * b == prime * b - prime / a * (a * b)
+    product_of_remainders(a * b, prime / a, prime)
+  }
+}
