@@ -62,3 +62,13 @@ pub fn inverse(a: Nonzero) -> Element {
 
   product
 }
+
+pub fn divide(a: Element, b: Nonzero) -> Element {
+  claim result * b % prime == a
+  claim if a != 0 { result != 0 }
+
+  reciprocal = inverse(b)
+  proof product_of_remainders(a * reciprocal, b, prime)
+  proof product_of_remainders(b * reciprocal, a, prime)
+  multiply(a, reciprocal)
+}

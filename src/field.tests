@@ -31,6 +31,7 @@ test "arithmetic matches wide integers at the edges" { expect_exact(each(edges),
 
 test "an inverse undoes a product" (a: Element, b: Nonzero) {
   expect multiply(multiply(a, b), inverse(b)) == a
+  expect divide(multiply(a, b), b) == a
 }
 
 expect inverse(2) == prime / 2 + 1

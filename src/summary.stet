@@ -3,7 +3,12 @@
 import parallel
 import ./field { Element, Nonzero, prime }
 
+part proofs/summary
+
 pub type FileNumber = Int where it >= 0
+
+// The upper bound is only that of a list's size.
+pub type Capacity = Int where 0 <= it <= (1 << 48) - values_beyond_capacity
 
 // How many values are kept out of the fit, just to check it.
 pub const spare_checks = 4
@@ -27,6 +32,8 @@ pub data Summary { file_count: Size, values: List<Nonzero> }
 
 // The product of z - file over all the files, as a whole number of any size.
 pub spec fn exact_value(files: [FileNumber], z: Int) -> Int {
+  claim if z >= first_point { result > 0 }
+
   last = files.last() else return 1
   exact_value(files[..files.size - 1], z) * (z - last)
 }
@@ -41,20 +48,96 @@ pub spec fn Summary.describes(self, files: [FileNumber]) -> Bool {
 pub fn Summary.capacity(self) -> Size { @values.size - values_beyond_capacity }
 
 // No file may be listed twice.
-pub fn summarize(files: [FileNumber], capacity: Size) -> Summary {
+pub fn summarize(files: [FileNumber], capacity: Capacity) -> Summary {
   claim result.describes(files) and result.capacity() == capacity
 
   values = parallel.filled_by(capacity + values_beyond_capacity, index => value_at(files, index))
   Summary { file_count: files.size, values }
 }
 
+pub type UpdateError = too_many_files | too_few_files
+
+// A summary can't tell which files it holds, so the caller has to know that these are new.
+pub fn Summary.with_files(self, added: [FileNumber]) -> Summary {
+  claim fails == (@file_count + added.size > 1 << 56)
+  claim if succeeds { result.is_product_of(self, added) }
+
+  file_count = Size.of(@file_count + added.size) else fail UpdateError.too_many_files
+  values = List.filled_by(
+    @values.size,
+    index => Nonzero(field.multiply(@values[index], value_at(added, index))),
+  )
+  Summary { file_count, values }
+}
+
+// Likewise, the caller has to know that the summary holds these.
+pub fn Summary.without_files(self, removed: [FileNumber]) -> Summary {
+  claim fails == (removed.size > @file_count)
+  claim if succeeds { @is_product_of(result, removed) }
+
+  file_count = Size.of(@file_count - removed.size) else fail UpdateError.too_few_files
+  values = List.filled_by(
+    @values.size,
+    index => Nonzero(field.divide(@values[index], value_at(removed, index))),
+  )
+  Summary { file_count, values }
+}
+
+pub spec fn Summary.is_product_of(self, smaller: Summary, files: [FileNumber]) -> Bool {
+  @file_count == smaller.file_count + files.size
+    and @values.size == smaller.values.size
+    and every index in 0..@values.size {
+      @values[index] == smaller.values[index] * exact_value(files, first_point + index) % prime
+    }
+}
+
+pub proof fn order_is_ignored(files: [FileNumber], reordered: [FileNumber], capacity: Capacity) {
+  require is_permutation(files, reordered)
+  claim summarize(files, capacity) == summarize(reordered, capacity)
+
+  permutation_size(files, reordered)
+  prove every index in 0..capacity + values_beyond_capacity {
+    exact_value(files, first_point + index) == exact_value(reordered, first_point + index)
+  } by {
+    value_ignores_order(files, reordered, first_point + index)
+  }
+}
+
+// In both of these, `all` is `kept` and `changed` together, in any order.
+pub proof fn adding_matches_rebuilding(
+  all: [FileNumber],
+  kept: [FileNumber],
+  changed: [FileNumber],
+  capacity: Capacity,
+) {
+  require is_permutation(all, kept + changed)
+  claim summarize(kept, capacity).with_files(changed) == summarize(all, capacity)
+
+  summary_of_joined(summarize(all, capacity), summarize(kept, capacity), all, kept, changed)
+}
+
+pub proof fn removing_matches_rebuilding(
+  all: [FileNumber],
+  kept: [FileNumber],
+  changed: [FileNumber],
+  capacity: Capacity,
+) {
+  require is_permutation(all, kept + changed)
+  claim summarize(all, capacity).without_files(changed) == summarize(kept, capacity)
+
+  summary_of_joined(summarize(all, capacity), summarize(kept, capacity), all, kept, changed)
+  if summarize(all, capacity).without_files(changed) returns updated {
+    quotient_is_unique(summarize(all, capacity), updated, summarize(kept, capacity), changed)
+  }
+}
+
 pub fn value_at(files: [FileNumber], index: Size) -> Nonzero {
   claim result == exact_value(files, first_point + index) % prime
+  claim never panics
 
   var value: Element = 1
   for at, file in files {
-    invariant exact_value(files[..at], first_point + index) > 0
-    invariant value == exact_value(files[..at], first_point + index) % prime
+    invariant value != 0 and value == exact_value(files[..at], first_point + index) % prime
 
     value = field.multiply(value, factor(file, index))
   }

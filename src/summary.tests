@@ -24,3 +24,31 @@ test "a longer summary starts with a shorter one" (files: List<FileNumber>, capa
   shorter = summarize(files, capacity).values
   expect summarize(files, Int(capacity) + 3).values[..shorter.size] == shorter
 }
+
+// Toggling a few numbers makes the same file come and go, and empties the list now and then.
+test "each update gives what rebuilding does" (start: Set<FileNumber>, toggled: List<u8>) {
+  var held = copy start, summary = summarize(start.keys(), 3)
+  for number in toggled {
+    file: FileNumber = Int(number) % 6
+    if held.has(file) {
+      _ = held.swap_remove(file)
+      summary = summary.without_files([file])
+    } else {
+      _ = held.add(file)
+      summary = summary.with_files([file])
+    }
+
+    expect summary == summarize(held.keys(), 3)
+  }
+}
+
+test "several files can be added or removed at once" (
+  kept: List<FileNumber>,
+  changed: List<FileNumber>,
+) {
+  expect summarize(kept, 2).with_files(changed) == summarize(changed + kept, 2)
+  expect summarize(changed + kept, 2).without_files(changed) == summarize(kept, 2)
+}
+
+expect summarize([4], 2).without_files([4, 5]) fails :too_few_files
+expect Summary { ..summarize([], 0), file_count: 1 << 56 }.with_files([1]) fails :too_many_files

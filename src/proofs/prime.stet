@@ -146,3 +146,15 @@ pub proof fn product_is_nonzero(a: Int, b: Int) {
     product_of_remainders(a * b, prime / a, prime)
   }
 }
+
+pub proof fn factor_cancels(a: Int, b: Int, factor: Int) {
+  require 0 <= a < prime, 0 <= b < prime, factor > 0, factor % prime != 0
+  claim if a * factor % prime == b * factor % prime { a == b }
+
+  if a != b {
+    gap = max(a, b) - min(a, b)
+    product_is_nonzero(factor % prime, gap)
+    product_of_remainders(factor, gap, prime)
+    prove max(a, b) * factor == min(a, b) * factor + factor * gap
+  }
+}
