@@ -1,5 +1,6 @@
 // A summary of a list of files: the values, at some fixed points, of the polynomial whose roots are
 // the files' numbers.
+import bytes { Bytes }
 import parallel
 import ./field { Element, Nonzero, prime }
 
@@ -29,6 +30,8 @@ pub fn point(index: Size) -> Element {
 
 pub data Summary { file_count: Size, values: List<Nonzero> }
   where values.size >= values_beyond_capacity
+
+pub Summary is Bytes { is_saved = true }
 
 // The product of z - file over all the files, as a whole number of any size.
 pub spec fn exact_value(files: [FileNumber], z: Int) -> Int {
