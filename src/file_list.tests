@@ -1,0 +1,13 @@
+expect parse("") == []
+expect parse("9\n3\n9\n003") == [3, 9]
+expect parse("\u{feff}1\r\n\r\n \t2 \r\n") == [1, 2]
+expect parse("0\n9223372036854775807\n") == [0, Int.max_value()]
+
+test "a line that isn't one file number is refused" {
+  line = each("-1", "+1", "1.0", "1e3", "0x10", "1,000", "1 2", "1\r2", "a", "9223372036854775808")
+  expect parse("5\n\n{line}\n6\n") fails BadLine { line_number: 3 }
+}
+
+test "a list reads back as its set" (files: List<FileNumber>) {
+  expect parse(files.map(file => "{file}").join("\n")) == Set.of(files).keys().sorted()
+}
