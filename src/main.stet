@@ -3,14 +3,18 @@ import cli
 import io
 import system
 import ./file_list
-import ./summary { Capacity, Summary }
+import ./summary { Capacity, FileNumber, Summary }
 import ./summary_file
 
 // Finds the files that two mirrors lack, from a short summary of each.
 type Command =
   // summarize a list with one number on each line
   | summarize(list: cli.FileOrDash, SummarizeOptions)
+  | add(summary: cli.File, numbers: FileNumbers)  // update a summary for files that weren't in it
+  | remove(summary: cli.File, numbers: FileNumbers)  // update a summary for files that it has lost
   | info(summary: cli.File)  // show a summary's file count and capacity
+
+type FileNumbers = List<FileNumber> where it.size > 0
 
 data SummarizeOptions {
   out: cli.File,             // where to save the summary
@@ -42,6 +46,9 @@ fn report(exit_code: u8, message: Str) -> u8 {
 fn run(command: Command) -> u8 {
   match command {
     :summarize(list, options) => summarize(list, options)
+    :add(file, numbers) => update(file, held => held.with_files(file_list.without_repeats(numbers)))
+    :remove(file, numbers) =>
+      update(file, held => held.without_files(file_list.without_repeats(numbers)))
     :info(file) => show_info(file)
   }
 
@@ -64,6 +71,17 @@ fn summarize(list: cli.FileOrDash, options: SummarizeOptions) {
     }
 
     encoded
+  })
+}
+
+fn update(file: cli.File, change: pure fn(Summary) -> Summary fails summary.UpdateError) {
+  io.update(file.path(), existing => {
+    saved = existing else fail io.error(file.path(), :missing)
+    changed = change(decode(file.text(), saved)) catch summary.UpdateError(error) {
+      fail Trouble { message: "{file.text()}: {error.message}" }
+    }
+
+    summary_file.encode(changed)
   })
 }
 

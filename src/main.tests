@@ -1,6 +1,7 @@
 // These tests run the real main on a simulated machine.
 import server/scenarios {
-  CommandResult, check_all_or_nothing, read_file, read_file_bytes, run_command, write_file,
+  CommandResult, check_all_or_nothing, check_concurrent, read_file, read_file_bytes, run_command,
+  write_file,
 }
 
 fn with_tool(scene: fn()) {
@@ -52,9 +53,51 @@ test "a list is never overwritten" with scenarios {
   })
 }
 
-test "whatever fails, the summary is the old one or the new one" with scenarios {
+test "an updated summary is the rebuilt one, byte for byte" with scenarios {
+  with_tool(() => {
+    expect_quiet("summarize a.txt -o updated")
+    expect_quiet("add updated 8 8")
+    expect_quiet("remove updated 5 1 5")
+    expect_quiet("summarize b.txt -o rebuilt")
+    expect read_file_bytes("updated") == read_file_bytes("rebuilt")
+  })
+}
+
+test "a refused update changes nothing" with scenarios {
+  with_tool(() => {
+    expect_quiet("summarize b.txt -o b")
+    before = read_file_bytes("b")
+    expect run_command("remove b 1 2 3 8") == refused("b: the summary doesn't hold that many files")
+    for numbers in ["", "4 -1", "4 x", "4 9223372036854775808"] {
+      expect run_command("add b {numbers}").exit_code == 2
+    }
+
+    expect read_file_bytes("b") == before
+    expect run_command("add a.txt 4") == refused("a.txt: it isn't a summary")
+    expect run_command("add nothing 4") == refused("nothing: no such file or folder")
+    expect read_file_bytes("nothing") is none
+  })
+}
+
+table Use | arguments: Str {
+  rebuild | "summarize b.txt -o a -c 2"
+  add     | "add a 9"
+  remove  | "remove a 2"
+  read    | "info a"
+}
+
+test "two commands at once act as if one ran after the other" (first: Use, second: Use)
+    with scenarios {
   with_tool(() => {
     expect_quiet("summarize a.txt -o a -c 2")
-    check_all_or_nothing("summarize b.txt -o a -c 2")
+    check_concurrent(first.arguments, second.arguments)
+  })
+}
+
+test "whatever fails, the summary is the old one or the new one" with scenarios {
+  write = each(Use.rebuild, Use.add, Use.remove)
+  with_tool(() => {
+    expect_quiet("summarize a.txt -o a -c 2")
+    check_all_or_nothing(write.arguments)
   })
 }

@@ -58,7 +58,10 @@ pub fn summarize(files: [FileNumber], capacity: Capacity) -> Summary {
   Summary { file_count: files.size, values }
 }
 
-pub type UpdateError = too_many_files | too_few_files
+pub table UpdateError | message: Str {
+  too_many_files      | "the summary can't count any more files"
+  too_few_files       | "the summary doesn't hold that many files"
+}
 
 // A summary can't tell which files it holds, so the caller has to know that these are new.
 pub fn Summary.with_files(self, added: [FileNumber]) -> Summary {
