@@ -1,8 +1,10 @@
 // The command line: reads the files, calls the other modules, and words what they report.
 import cli
 import io
+import printf
 import system
 import ./file_list
+import ./reconcile
 import ./summary { Capacity, FileNumber, Summary }
 import ./summary_file
 
@@ -10,6 +12,7 @@ import ./summary_file
 type Command =
   // summarize a list with one number on each line
   | summarize(list: cli.FileOrDash, SummarizeOptions)
+  | compare(first: cli.File, second: cli.File)  // list the files that each summary's mirror lacks
   | add(summary: cli.File, numbers: FileNumbers)  // update a summary for files that weren't in it
   | remove(summary: cli.File, numbers: FileNumbers)  // update a summary for files that it has lost
   | info(summary: cli.File)  // show a summary's file count and capacity
@@ -24,8 +27,11 @@ data SummarizeOptions {
 Command is cli.Cli
 SummarizeOptions is cli.Cli { out as "-o --out SUMMARY", capacity as "-c --capacity N" }
 
+// The first three are as in diff.
 const exit_ok: u8 = 0
+const exit_different: u8 = 1
 const exit_trouble: u8 = 2
+const exit_too_short: u8 = 3
 
 data Trouble { message: Text }
 
@@ -46,6 +52,7 @@ fn report(exit_code: u8, message: Str) -> u8 {
 fn run(command: Command) -> u8 {
   match command {
     :summarize(list, options) => summarize(list, options)
+    :compare(first, second) => return compare(first, second)
     :add(file, numbers) => update(file, held => held.with_files(file_list.without_repeats(numbers)))
     :remove(file, numbers) =>
       update(file, held => held.without_files(file_list.without_repeats(numbers)))
@@ -72,6 +79,53 @@ fn summarize(list: cli.FileOrDash, options: SummarizeOptions) {
 
     encoded
   })
+}
+
+fn compare(first_file: cli.File, second_file: cli.File) -> u8 {
+  // Nothing is listed until the answer has passed its checks.
+  claim before print_lacking(_, _) { reconcile.compare returned _ }
+
+  (first, second) = (load(first_file), load(second_file))
+  found = reconcile.compare(first, second) catch reason {
+    match reason {
+      :too_short(at_least) => {
+        offered = [
+          Offer { name: first_file.text(), capacity: first.capacity() },
+          Offer { name: second_file.text(), capacity: second.capacity() },
+        ]
+        return report(exit_too_short, request_for_longer(offered, at_least))
+      }
+      :inconsistent => fail Trouble { message: inconsistent_message }
+    }
+  }
+
+  print_lacking(first_file.text(), found.first_lacks)
+  print_lacking(second_file.text(), found.second_lacks)
+  if found.first_lacks.is_empty() and found.second_lacks.is_empty() {
+    exit_ok
+  } else {
+    exit_different
+  }
+}
+
+const inconsistent_message = "the summaries are inconsistent, as when a file was added twice, "
+  + "or removed without being there. Make them again from the lists"
+
+data Offer { name: Str, capacity: Size }
+
+// The true number of differences is unknown. Doubling finds it in a few rounds, but if one summary
+// may be long enough already, then only the other has to be made again.
+fn request_for_longer(offered: [Offer], at_least: Size) -> Text {
+  too_short = offered.filter(offer => offer.capacity < at_least).map(offer => offer.name)
+  long_enough = offered.first_where(offer => offer.capacity >= at_least)
+  suggested = long_enough?.capacity else max(2 * (at_least - 1), at_least)
+  "a longer summary is needed, since the lists differ by at least {at_least.with_noun("file")}. "
+    + "Make {too_short.join(" and ")} again with --capacity {suggested} or more"
+}
+
+fn print_lacking(name: Str, files: [FileNumber]) {
+  shown = printf.replace_control_chars(name)
+  io.write_stdout(files.map(file => "{shown} lacks {file}\n").join(""))
 }
 
 fn update(file: cli.File, change: pure fn(Summary) -> Summary fails summary.UpdateError) {

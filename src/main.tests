@@ -79,6 +79,59 @@ test "a refused update changes nothing" with scenarios {
   })
 }
 
+test "each side is told what it lacks" with scenarios {
+  with_tool(() => {
+    expect_quiet("summarize a.txt -o a -c 3")
+    expect_quiet("summarize b.txt -o b")
+    expect run_command("compare a b")
+      == CommandResult { exit_code: 1, stdout: "a lacks 8\nb lacks 1\nb lacks 5\n" }
+    expect run_command("compare b a")
+      == CommandResult { exit_code: 1, stdout: "b lacks 1\nb lacks 5\na lacks 8\n" }
+    expect_quiet("add a 8")
+    expect run_command("compare a b")
+      == CommandResult { exit_code: 1, stdout: "b lacks 1\nb lacks 5\n" }
+    expect_quiet("add b 1 5")
+    expect_quiet("compare a b")
+  })
+}
+
+fn asks(at_least: Str, names: Str, capacity: Int) -> CommandResult {
+  CommandResult {
+    exit_code: 3,
+    stderr: "missing-files: a longer summary is needed, since the lists differ by at least {at_least}. Make {names} again with --capacity {capacity} or more\n",
+  }
+}
+
+test "a longer summary is asked for, and no file is listed" with scenarios {
+  with_tool(() => {
+    expect_quiet("summarize a.txt -o a -c 2")
+    expect_quiet("summarize b.txt -o b -c 2")
+    expect run_command("compare a b") == asks("3 files", "a and b", 4)
+    expect_quiet("summarize a.txt -o a -c 9")
+    expect run_command("compare a b") == asks("3 files", "b", 9)
+
+    // Here the counts alone show that the summaries are too short.
+    expect_quiet("summarize - -o empty -c 0")
+    expect run_command("compare empty b") == asks("3 files", "empty and b", 4)
+  })
+}
+
+test "a summary that's missing, damaged or wrongly updated gives no answer" with scenarios {
+  with_tool(() => {
+    expect_quiet("summarize a.txt -o a")
+    expect run_command("compare a b") == refused("b: no such file or folder")
+    saved = read_file_bytes("a") else panic("it was just saved")
+    write_file("b", saved[..saved.size - 1])
+    expect run_command("compare a b") == refused("b: the summary is damaged or incomplete")
+    write_file("b", saved)
+    expect_quiet("add b 9")
+    expect_quiet("add b 9")
+    expect run_command("compare a b") == refused(
+      "the summaries are inconsistent, as when a file was added twice, or removed without being there. Make them again from the lists"
+    )
+  })
+}
+
 table Use | arguments: Str {
   rebuild | "summarize b.txt -o a -c 2"
   add     | "add a 9"
