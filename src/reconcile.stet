@@ -11,6 +11,8 @@ import ./summary {
   FileNumber, Summary, exact_value, first_point, spare_checks, value_at, values_beyond_capacity,
 }
 
+part proofs/exactness
+
 // Each list is in rising order.
 pub data Differences { first_lacks: List<FileNumber>, second_lacks: List<FileNumber> }
 
@@ -40,6 +42,32 @@ pub fn compare(first: Summary, second: Summary) -> Differences {
   found = Differences { first_lacks: files_in(fitted.bottom), second_lacks: files_in(fitted.top) }
   if not found.passes_checks(first, second) { fail Withheld.inconsistent }
   found
+}
+
+pub spec fn not_in(files: [FileNumber], other: [FileNumber]) -> [FileNumber] {
+  files.filter(file => not other.has(file))
+}
+
+// If the lists a and b differ by no more than the capacity, an answer lists every file that a side
+// lacks, on that side, and no other file.
+pub proof fn answer_is_exact(
+  a: [FileNumber],
+  b: [FileNumber],
+  first: Summary,
+  second: Summary,
+  file: FileNumber,
+) {
+  require a.all_distinct(number => number), b.all_distinct(number => number)
+  require first.describes(a), second.describes(b)
+  require not_in(a, b).size + not_in(b, a).size <= min(first.capacity(), second.capacity())
+  claim if compare(first, second) returns found {
+    found.first_lacks.has(file) == (b.has(file) and not a.has(file))
+      and found.second_lacks.has(file) == (a.has(file) and not b.has(file))
+  }
+
+  if compare(first, second) returns found {
+    only_the_truth_explains(a, b, first, second, found, file)
+  }
 }
 
 fn files_in(side: Polynomial) -> List<FileNumber> {

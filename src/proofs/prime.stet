@@ -158,3 +158,12 @@ pub proof fn factor_cancels(a: Int, b: Int, factor: Int) {
     prove max(a, b) * factor == min(a, b) * factor + factor * gap
   }
 }
+
+pub proof fn zero_product(a: Int, b: Int) {
+  require a >= 0, b >= 0
+  claim (a * b % prime == 0) == (a % prime == 0 or b % prime == 0)
+
+  product_of_remainders(a, b, prime)
+  product_of_remainders(b, a % prime, prime)
+  if a % prime != 0 and b % prime != 0 { product_is_nonzero(a % prime, b % prime) }
+}
