@@ -23,6 +23,16 @@ expect_exit 0 "$PROGRAM" summarize a.txt -o a.summary
 expect_exit 0 "$PROGRAM" info a.summary
 expect_text out 'files: 1000'
 
+# A summary can come through a pipe.
+seq 2 1000 | "$PROGRAM" summarize - -o b.summary
+cat b.summary | expect_exit 1 "$PROGRAM" compare a.summary /dev/stdin
+expect_text out '/dev/stdin lacks 1'
+
+# An answer that couldn't be written isn't reported as a plain difference.
+if [ -w /dev/full ]; then
+  expect_exit 2 sh -c '"$PROGRAM" compare a.summary b.summary > /dev/full'
+fi
+
 expect_exit 2 "$PROGRAM" info missing
 expect_text err 'no such file or folder'
 

@@ -1,0 +1,56 @@
+#!/bin/sh
+# Two mirrors of a million files each, through every command. The expected answers come from comm.
+set -eu
+export LC_ALL=C
+
+# Checks that compare lists exactly the differences between a.txt and b.txt.
+expect_exact() {
+  sort a.txt > a.sorted
+  sort b.txt > b.sorted
+  comm -13 a.sorted b.sorted | sort -n | sed 's/^/a lacks /' > expected
+  comm -23 a.sorted b.sorted | sort -n | sed 's/^/b lacks /' >> expected
+  code=0
+  "$PROGRAM" compare a b > out || code=$?
+  test "$code" = 1
+  diff expected out
+}
+
+summarize_both() {
+  "$PROGRAM" summarize a.txt -o a --capacity "$1"
+  "$PROGRAM" summarize b.txt -o b --capacity "$1"
+}
+
+# Each lacks a scattering of the other's files, 48 in all, and one list runs backward.
+{ seq 1 1000000 | awk '$1 % 43477 != 7'; echo 9223372036854775807; } > a.txt
+{ seq 1 1000000 | awk '$1 % 45454 != 0' | sort -rn; echo 0; } > b.txt
+summarize_both 48
+test "$(wc -c < a)" -lt 500
+expect_exact
+test "$(wc -l < out)" = 48
+
+# One fewer than is needed.
+summarize_both 47
+code=0
+"$PROGRAM" compare a b > out 2> err || code=$?
+test "$code" = 3
+test ! -s out
+grep -q 'a longer summary is needed' err
+
+# Twenty updates at once are all kept, and give what rebuilding does.
+updates=
+for n in 1 2 3 4 5 6 7 8 9 10; do
+  "$PROGRAM" add a "$((2000000 + n))" &
+  updates="$updates $!"
+  "$PROGRAM" remove a "$((100 + n))" &
+  updates="$updates $!"
+done
+for update in $updates; do wait "$update"; done
+{ awk '$1 < 101 || $1 > 110' a.txt; seq 2000001 2000010; } > updated.txt
+"$PROGRAM" summarize updated.txt -o rebuilt --capacity 47
+cmp a rebuilt
+
+# Far more than a few dozen, in two unbroken runs.
+seq 1 1000000 > a.txt
+seq 501 1000500 > b.txt
+summarize_both 1000
+expect_exact
