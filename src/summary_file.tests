@@ -1,8 +1,16 @@
+import codec
 import ./summary { FileNumber, summarize }
 
 test "a summary reads back" (files: List<FileNumber>, capacity: u8) {
   made = summarize(files, capacity)
   expect decode(encode(made)) == made
+}
+
+// The other mirror may run another release, so these bytes have to stay readable.
+test "a summary from the first release is read" {
+  hex = "4d465353827c7829edeb050bb29c4b1b7f8a946b366e8e6134aa26ceba3fd1"
+    + "a6e9c9b8323f1114ed9ee94a99c3e256325409dd020400d8f5"
+  expect codec.from_hex(hex) is some(saved) and decode(saved) == summarize([0, 7], 0)
 }
 
 test "any flipped bit is refused" {
