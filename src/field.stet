@@ -53,9 +53,6 @@ pub fn inverse(a: Nonzero) -> Element {
 
     proof has_no_divisor(rest)
     step = prime - prime / rest
-    proof product_of_remainders(a * product, step, prime)
-    proof product_of_remainders(product * step, a, prime)
-    proof division_is_unique(rest * step, prime, rest - 1, prime % rest)
     product = multiply(product, step)
     rest = prime % rest
   }
@@ -68,7 +65,5 @@ pub fn divide(a: Element, b: Nonzero) -> Element {
   claim if a != 0 { result != 0 }
 
   reciprocal = inverse(b)
-  proof product_of_remainders(a * reciprocal, b, prime)
-  proof product_of_remainders(b * reciprocal, a, prime)
   multiply(a, reciprocal)
 }

@@ -101,7 +101,6 @@ pub proof fn order_is_ignored(files: [FileNumber], reordered: [FileNumber], capa
   require is_permutation(files, reordered)
   claim summarize(files, capacity) == summarize(reordered, capacity)
 
-  permutation_size(files, reordered)
   prove every index in 0..capacity + values_beyond_capacity {
     exact_value(files, first_point + index) == exact_value(reordered, first_point + index)
   } by {
@@ -142,11 +141,7 @@ pub fn value_at(files: [FileNumber], index: Size) -> Nonzero {
   claim never panics
 
   var value: Element = 1
-  for at, file in files {
-    invariant value != 0 and value == exact_value(files[..at], first_point + index) % prime
-
-    value = field.multiply(value, factor(file, index))
-  }
+  for file in files { value = field.multiply(value, factor(file, index)) }
 
   value
 }

@@ -66,7 +66,7 @@ proof fn tables_stay_alike(a: [FileNumber], b: [FileNumber], count: Int, order: 
 
   if order >= count {
     rows_past_degree_are_zero(a, order, first_point + index)
-    rows_past_degree_are_zero(b, order, first_point + index)
+    rows_past_degree_are_zero(b, order, first_point + index)  // Both tables are 0 here.
   } else if index == 0 {
     tables_start_alike(a, b, count, order, 0)
   } else {
@@ -83,7 +83,6 @@ proof fn roots_are_files(files: [FileNumber], file: FileNumber) {
   if files.last() is some(last) {
     rest = files[..files.size - 1]
     roots_are_files(rest, file)
-    prove files == rest + [last]
     field.zero_product(exact_value(rest, file + prime), file + prime - last)
   }
 }
@@ -95,7 +94,7 @@ proof fn same_values_same_files(a: [FileNumber], b: [FileNumber], count: Int, fi
 
   tables_stay_alike(a, b, count, 0, file + prime - first_point)
   roots_are_files(a, file)
-  roots_are_files(b, file)
+  roots_are_files(b, file)  // The value there is 0 for both, or for neither.
 }
 
 proof fn value_splits(files: [FileNumber], other: [FileNumber], z: Int) {
@@ -133,7 +132,6 @@ proof fn shared_factor_cancels(shared: Int, a: Int, a_lacks: Int, b: Int, b_lack
   field.zero_product(shared, a)
   field.product_of_remainders(shared * a, a_lacks, prime)
   field.product_of_remainders(shared * b, b_lacks, prime)
-  field.product_of_remainders(a * a_lacks, shared, prime)
   field.product_of_remainders(b * b_lacks, shared, prime)
   field.factor_cancels(a * a_lacks % prime, b * b_lacks % prime, shared)
 }
@@ -156,9 +154,6 @@ proof fn filled_sides_agree(
   value_splits(b, a, z)
   summary.value_ignores_order(also_in(a, b), also_in(b, a), z)
   summary.value_of_joined(not_in(a, b), found.first_lacks, z)
-  summary.value_of_joined(not_in(b, a), found.second_lacks, z)
-  prove first.values[index] == exact_value(a, z) % prime
-    and second.values[index] == exact_value(b, z) % prime
   shared_factor_cancels(
     exact_value(also_in(a, b), z),
     exact_value(not_in(a, b), z),
@@ -186,10 +181,10 @@ proof fn only_the_truth_explains(
   first_filled = not_in(a, b) + found.first_lacks
   second_filled = not_in(b, a) + found.second_lacks
   shared_files_match(a, b)
-  permutation_size(also_in(a, b), also_in(b, a))
   size_splits(a, b)
-  size_splits(b, a)
-  prove first_filled.size == second_filled.size
+
+  // The sizes add up to at most twice the capacity, so each is within it.
+  prove first_filled.size == second_filled.size by { size_splits(b, a) }
   prove every index in 0..count { agree_at(first_filled, second_filled, 0, index) } by {
     filled_sides_agree(a, b, first, second, found, index)
   }

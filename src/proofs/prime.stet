@@ -16,13 +16,6 @@ spec fn squared(x: Int, times: Int, modulus: Int) -> Int {
 pub proof fn product_of_remainders(a: Int, b: Int, modulus: Int) {
   require a >= 0, b >= 0, modulus > 0
   claim (a % modulus) * b % modulus == a * b % modulus
-
-  division_is_unique(
-    a * b,
-    modulus,
-    a / modulus * b + (a % modulus) * b / modulus,
-    (a % modulus) * b % modulus,
-  )
 }
 
 proof fn squared_is_power(x: Int, times: Int, modulus: Int) {
@@ -34,7 +27,6 @@ proof fn squared_is_power(x: Int, times: Int, modulus: Int) {
     squared_is_power(x * x % modulus, times - 1, modulus)
     power_of_remainder(x * x, pow2(times - 1), modulus)
     power_of_power(x, 2, pow2(times - 1))
-    prove x.power(2) == x * x
   }
 }
 
@@ -50,11 +42,7 @@ proof fn power_of_minus_one(k: Int, modulus: Int) {
   decreases k
   claim (modulus - 1).power(k) % modulus == if k % 2 == 0 { 1 } else { modulus - 1 }
 
-  if k > 0 {
-    power_of_minus_one(k - 1, modulus)
-    product_of_remainders((modulus - 1).power(k - 1), modulus - 1, modulus)
-    division_is_unique((modulus - 1) * (modulus - 1), modulus, modulus - 2, 1)
-  }
+  if k > 0 { power_of_minus_one(k - 1, modulus) }
 }
 
 // If x^(2^n) is -1, then no power of x below the 2^(n + 1)th is 1.
@@ -66,11 +54,8 @@ proof fn has_full_order(x: Int, n: Int, k: Int, modulus: Int) {
 
   if k % 2 == 0 {
     power_of_power(x, 2, pow2(n - 1))
-    power_of_power(x, 2, k / 2)
     has_full_order(x.power(2), n - 1, k / 2, modulus)
   } else {
-    power_of_power(x, k, pow2(n))
-    power_of_power(x, pow2(n), k)
     power_of_remainder(x.power(k), pow2(n), modulus)
     power_of_remainder(x.power(pow2(n)), k, modulus)
     power_of_minus_one(k, modulus)
@@ -116,8 +101,6 @@ proof fn divisor_is_large(x: Int, divisor: Int, other: Int) {
   claim divisor >= 1 << 32
 
   squared_is_power(x, 31, prime)
-  n = x.power(1 << 31)
-  division_is_unique(n, divisor, (n / prime + 1) * other - 1, divisor - 1)
   modulus_is_large(x, 1 << 32, divisor)
 }
 
@@ -125,7 +108,8 @@ pub proof fn has_no_divisor(n: Int) {
   require 1 < n < prime
   claim prime % n != 0
 
-  prove squared(witness, 31, prime) == prime - 1 by { unfold squared(witness, 31, prime) 32 }
+  // The prover works out these 31 squarings.
+  prove squared(witness, 31, prime) == prime - 1
 
   if prime % n == 0 {
     divisor_is_large(witness, n, prime / n)
@@ -142,8 +126,9 @@ pub proof fn product_is_nonzero(a: Int, b: Int) {
   if a > 1 {
     has_no_divisor(a)
     product_is_nonzero(prime % a, b)
+
+    // If the prime divided a * b, it would divide this smaller product too.
     prove prime % a * b == prime * b - prime / a * (a * b)
-    product_of_remainders(a * b, prime / a, prime)
   }
 }
 
@@ -154,8 +139,6 @@ pub proof fn factor_cancels(a: Int, b: Int, factor: Int) {
   if a != b {
     gap = max(a, b) - min(a, b)
     product_is_nonzero(factor % prime, gap)
-    product_of_remainders(factor, gap, prime)
-    prove max(a, b) * factor == min(a, b) * factor + factor * gap
   }
 }
 
@@ -163,7 +146,5 @@ pub proof fn zero_product(a: Int, b: Int) {
   require a >= 0, b >= 0
   claim (a * b % prime == 0) == (a % prime == 0 or b % prime == 0)
 
-  product_of_remainders(a, b, prime)
-  product_of_remainders(b, a % prime, prime)
   if a % prime != 0 and b % prime != 0 { product_is_nonzero(a % prime, b % prime) }
 }

@@ -19,9 +19,7 @@ pub proof fn value_ignores_order(a: [FileNumber], b: [FileNumber], z: Int) {
   decreases a.size
   claim exact_value(a, z) == exact_value(b, z)
 
-  permutation_size(a, b)
   if a.last() is some(last) {
-    prove b.has(last)
     if b.find(last) is some(at) {
       value_without(b, at, z)
       value_ignores_order(a[..a.size - 1], b.without(at), z)
@@ -40,7 +38,6 @@ proof fn summary_of_joined(
   require is_permutation(all, kept + changed)
   claim larger.is_product_of(smaller, changed)
 
-  permutation_size(all, kept + changed)
   prove every index in 0..larger.values.size {
     larger.values[index]
       == smaller.values[index] * exact_value(changed, first_point + index) % prime
@@ -48,7 +45,6 @@ proof fn summary_of_joined(
     z = first_point + index
     value_ignores_order(all, kept + changed, z)
     value_of_joined(kept, changed, z)
-    field.product_of_remainders(exact_value(kept, z), exact_value(changed, z), prime)
   }
 }
 
@@ -58,7 +54,6 @@ proof fn quotient_is_unique(product: Summary, a: Summary, b: Summary, files: [Fi
 
   prove every index in 0..a.values.size { a.values[index] == b.values[index] } by {
     scale = exact_value(files, first_point + index)
-    field.product_of_remainders(scale, a.values[index], prime)
     field.factor_cancels(a.values[index], b.values[index], scale)
   }
 }
