@@ -17,3 +17,14 @@
 5. A damaged list or summary is refused, and never read as some other set of files.
 6. A command that fails or is interrupted never leaves half a summary, and two updates at once
    are both kept.
+
+## Other rules
+- A list may have blank lines, spaces around a number, CR LF endings and a byte-order mark. Any
+  other line that isn't one decimal number is refused, with its line number.
+- A number that's repeated in a list, or in one `add` or `remove`, counts once.
+- `compare` prints what the first summary lacks and then what the second does, each in rising order.
+- When both summaries are too short, `compare` suggests doubling the capacity that's known to be too
+  small. When only one is, it suggests the other's capacity.
+- A capacity of 0 only tests whether two lists are the same. Only memory limits a large one.
+- `summarize` replaces a summary or an empty file, and refuses to overwrite anything else.
+- `remove` refuses to take away more files than the summary counts.
