@@ -73,14 +73,15 @@ the quotients (src/ratio.stet), tests it on those four spare values, and factors
 
 **Checked on every comparison**
 - Giving each side the files that it's said to lack makes the summaries agree, in their counts and
-  in every value that both have, including the spare ones. It's proved that an answer is printed
-  only after it passes this check.
+  in every value that both have, including the spare ones. It's proved that the comparison returns
+  no answer that fails this check, and that nothing is listed until it has returned one.
 
 **Only tested**
 - That an answer is always found when the lists differ within the capacity. The fit and the
   factoring aren't proved, but a fault in them couldn't get a wrong answer past the check.
 - That a longer summary is asked for when they differ by more. This rests on the spare values, so
   it's overwhelmingly likely, and not certain.
-- Reading the lists and arguments, wording the output, and refusing a damaged summary.
+- The commands around the proved parts: reading lists and arguments, printing each file beside the
+  right summary's name, and refusing a damaged summary.
 - That a crash or a failing disk leaves the old summary or the new one, and that updates at the
   same time are all kept.
