@@ -3,10 +3,40 @@ import ./summary { FileNumber }
 
 pub data BadLine { line_number: Int }
 
+spec fn lines_of(text: [u8]) -> List<List<u8>> {
+  (text.strip_prefix("\u{feff}") else text).parts('\n')
+}
+
+spec fn names(line: [u8], file: FileNumber) -> Bool { line.trim().parse_digits(10) == file }
+
+spec fn is_readable(line: [u8]) -> Bool {
+  line.trim().is_empty() or line.trim().parse_digits(10) is not none
+}
+
 // Returns the numbers in rising order, each of them once. Blank lines are skipped.
 pub fn parse(text: [u8]) -> List<FileNumber> {
+  spec lines = lines_of(text)
+  claim succeeds == every line in lines { is_readable(line) }
+  claim if succeeds { result.all_distinct(file => file) }
+  claim if succeeds {
+    every file: FileNumber { result.has(file) == lines.any(line => names(line, file)) }
+  }
+
+  // A refusal names the first bad line.
+  claim if fails BadLine(bad) {
+    1 <= bad.line_number <= lines.size
+      and not is_readable(lines[bad.line_number - 1])
+      and every i in 0..bad.line_number - 1 { is_readable(lines[i]) }
+  }
+
   var files = List<FileNumber>(), line_number = 0
   for line in (text.strip_prefix("\u{feff}") else text).split('\n') {
+    invariant 0 <= line_number <= lines.size and _rest.remaining() == lines[line_number..]
+    invariant every i in 0..line_number { is_readable(lines[i]) }
+    invariant every file: FileNumber {
+      files.has(file) == lines[..line_number].any(done => names(done, file))
+    }
+
     line_number += 1
     digits = line.trim()
     if digits.is_empty() { continue }
