@@ -50,8 +50,8 @@ pub spec fn Summary.describes(self, files: [FileNumber]) -> Bool {
 // The most differences that this summary can recover.
 pub fn Summary.capacity(self) -> Size { @values.size - values_beyond_capacity }
 
-// No file may be listed twice.
 pub fn summarize(files: [FileNumber], capacity: Capacity) -> Summary {
+  proved require files.all_distinct(file => file)
   claim result.describes(files) and result.capacity() == capacity
 
   values = parallel.filled_by(capacity + values_beyond_capacity, index => value_at(files, index))
@@ -65,6 +65,7 @@ pub table UpdateError | message: Str {
 
 // A summary can't tell which files it holds, so the caller has to know that these are new.
 pub fn Summary.with_files(self, added: [FileNumber]) -> Summary {
+  proved require added.all_distinct(file => file)
   claim fails == (@file_count + added.size > 1 << 56)
   claim if succeeds { result.is_product_of(self, added) }
 
@@ -78,6 +79,7 @@ pub fn Summary.with_files(self, added: [FileNumber]) -> Summary {
 
 // Likewise, the caller has to know that the summary holds these.
 pub fn Summary.without_files(self, removed: [FileNumber]) -> Summary {
+  proved require removed.all_distinct(file => file)
   claim fails == (removed.size > @file_count)
   claim if succeeds { @is_product_of(result, removed) }
 
@@ -98,7 +100,7 @@ pub spec fn Summary.is_product_of(self, smaller: Summary, files: [FileNumber]) -
 }
 
 pub proof fn order_is_ignored(files: [FileNumber], reordered: [FileNumber], capacity: Capacity) {
-  require is_permutation(files, reordered)
+  require files.all_distinct(file => file), is_permutation(files, reordered)
   claim summarize(files, capacity) == summarize(reordered, capacity)
 
   prove every index in 0..capacity + values_beyond_capacity {
@@ -115,7 +117,7 @@ pub proof fn adding_matches_rebuilding(
   changed: [FileNumber],
   capacity: Capacity,
 ) {
-  require is_permutation(all, kept + changed)
+  require all.all_distinct(file => file), is_permutation(all, kept + changed)
   claim summarize(kept, capacity).with_files(changed) == summarize(all, capacity)
 
   summary_of_joined(summarize(all, capacity), summarize(kept, capacity), all, kept, changed)
@@ -127,7 +129,7 @@ pub proof fn removing_matches_rebuilding(
   changed: [FileNumber],
   capacity: Capacity,
 ) {
-  require is_permutation(all, kept + changed)
+  require all.all_distinct(file => file), is_permutation(all, kept + changed)
   claim summarize(all, capacity).without_files(changed) == summarize(kept, capacity)
 
   summary_of_joined(summarize(all, capacity), summarize(kept, capacity), all, kept, changed)
