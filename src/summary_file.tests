@@ -30,9 +30,10 @@ expect decode("1\n2\n3\n") fails :not_a_summary
 // This has a Summary's fields without its rules, as a faulty sender might write them.
 data Unchecked is bytes.Bytes { file_count: Int, values: List<u64> }
 
+fn seal(body: [u8]) -> List<u8> { concat([marker, body, crc.crc32(0, body).le_bytes()]) }
+
 fn sealed(file_count: Int, values: [u64]) -> List<u8> {
-  body = bytes.encode(Unchecked { file_count, values })
-  concat([marker, body, crc.crc32(0, body).le_bytes()])
+  seal(bytes.encode(Unchecked { file_count, values }))
 }
 
 test "impossible values are refused even with a good checksum" {
@@ -41,4 +42,62 @@ test "impossible values are refused even with a good checksum" {
   expect decode(sealed(0, [1, 1, 1, 1])) fails :damaged
   expect decode(sealed(0, [1, 1, 1, 1, 0])) fails :damaged
   expect decode(sealed(0, [1, 1, 1, 1, u64.max_value()])) fails :damaged
+}
+
+// The layout varies with the number of values and their sizes, so these go well past the default.
+type TestCapacity = Int where 0 <= it <= 600
+
+fn expect_refused_unless_same(damaged: [u8], saved: [u8]) {
+  if damaged != saved { expect decode(damaged) fails Unreadable(_) }
+}
+
+// This overwrites, inserts or drops a run of bytes, as the two sizes compare.
+test "any summary is refused if a run of its bytes is replaced" (
+  files: Set<FileNumber>,
+  capacity: TestCapacity,
+  position: u16,
+  dropped: u8,
+  inserted: List<u8>,
+) {
+  saved = encode(summarize(files.keys(), capacity))
+  start = Int(position) % (saved.size + 1)
+  end = min(start + each(Int(dropped), inserted.size, 0), saved.size)
+  expect_refused_unless_same(concat([saved[..start], inserted, saved[end..]]), saved)
+}
+
+test "a summary is refused wherever it's cut, zeroed, or continued by another" {
+  capacity = each(0, 1, 100, 600)
+  saved = encode(summarize([0, 7, Int.max_value()], capacity))
+  other = encode(summarize([1, 2, 3], capacity))
+  for at in 0..saved.size {
+    expect decode(saved[..at]) fails Unreadable(_)
+    expect_refused_unless_same(concat([saved[..at], List.filled(saved.size - at, u8(0))]), saved)
+
+    // The two start alike, so an early join is just the other one.
+    expect_refused_unless_same(concat([saved[..at], other[at..]]), other)
+  }
+}
+
+test "a summary is refused if two of its bytes change places" (
+  capacity: TestCapacity,
+  i: u16,
+  j: u16,
+) {
+  saved = encode(summarize([1, 2, 3], capacity))
+  var damaged = copy saved
+  damaged.swap(Int(i) % saved.size, Int(j) % saved.size)
+  expect_refused_unless_same(damaged, saved)
+}
+
+test "a summary is refused if its line endings were converted" {
+  saved = encode(summarize([1, 2, 3], 600))
+  expect decode(saved.replace("\n", "\r\n")) fails :damaged
+  expect decode(saved.replace("\r", "\n")) fails :damaged
+}
+
+// Any body followed by its checksum has the same checksum, so one fixed ending passes that test.
+test "a body that's cut short or extended is refused even with a good checksum" {
+  body = bytes.encode(summarize([1, 2, 3], each(0, 600)))
+  for end in 0..body.size { expect decode(seal(body[..end])) fails :damaged }
+  expect decode(seal(seal(body)[marker.size..])) fails :damaged
 }
