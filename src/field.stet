@@ -10,6 +10,9 @@ const two_to_64_reduced: u64 = 0xffff_ffff
 pub type Element = u64 where it < prime
 pub type Nonzero = u64 where 0 < it < prime
 
+// Whether two whole numbers, of any size or sign, stand for the same Element.
+pub spec fn congruent(a: Int, b: Int) -> Bool { (a - b) % prime == 0 }
+
 pub fn add(a: Element, b: Element) -> Element {
   claim result == (a + b) % prime
 

@@ -1,18 +1,56 @@
 // Polynomials in z, with coefficients modulo the prime.
-import ./field { Element }
+import ./field { Element, congruent, prime }
+
+part proofs/polynomial
 
 // The constant comes first. The polynomial 0 has no coefficients.
 pub type Polynomial { coefficients: List<Element> } where coefficients.last() != 0
 
 pub data Division { quotient: Polynomial, remainder: Polynomial }
 
+// The value at z of the polynomial with these coefficients, as a whole number of any size.
+pub spec fn evaluate(coefficients: [Int], z: Int) -> Int {
+  decreases coefficients.size
+
+  if coefficients.size == 0 { 0 } else { coefficients[0] + z * evaluate(coefficients[1..], z) }
+}
+
+pub inline spec fn Polynomial.value(self, z: Int) -> Int { evaluate(@coefficients, z) }
+
+pub spec fn Polynomial.has_root(self, z: Int) -> Bool { congruent(@value(z), 0) }
+
+// The coefficient of z^i, for any i.
+pub spec fn term(coefficients: [Int], i: Int) -> Int {
+  if 0 <= i < coefficients.size { coefficients[i] } else { 0 }
+}
+
 pub fn Polynomial.new(take coefficients: List<Element>) -> Polynomial {
-  while coefficients.last() == 0 { _ = coefficients.pop() }
+  claim result.coefficients.is_prefix_of(coefficients)
+  claim every i in result.coefficients.size..coefficients.size { coefficients[i] == 0 }
+  claim every z: Element { result.value(z) == evaluate(coefficients, z) }
+
+  spec given = coefficients
+  while coefficients.last() == 0 {
+    invariant coefficients.is_prefix_of(given)
+    invariant every i in coefficients.size..given.size { given[i] == 0 }
+
+    _ = coefficients.pop()
+  }
+
+  prove every z: Element { evaluate(coefficients, z) == evaluate(given, z) } by {
+    zeros_add_nothing(coefficients, given, z)
+  }
+
   Polynomial { coefficients }
 }
 
 // z - root
-pub fn with_root(root: Element) -> Polynomial { Polynomial([field.subtract(0, root), 1]) }
+pub fn with_root(root: Element) -> Polynomial {
+  claim result.degree() == 1
+  claim every z: Element { congruent(result.value(z), z - root) }
+
+  Polynomial([field.subtract(0, root), 1])
+}
 
 pub fn Polynomial.is_zero(self) -> Bool { @coefficients.is_empty() }
 
@@ -20,8 +58,13 @@ pub fn Polynomial.is_zero(self) -> Bool { @coefficients.is_empty() }
 pub fn Polynomial.degree(self) -> Int { @coefficients.size - 1 }
 
 pub fn Polynomial.at(self, z: Element) -> Element {
+  claim congruent(result, @value(z))
+
   var value: Element = 0
-  for coefficient in reverse @coefficients {
+  for i, coefficient in reverse @coefficients {
+    invariant congruent(value, evaluate(@coefficients[i..], z))
+
+    proof field.congruent_products(z, z, value, evaluate(@coefficients[i + 1..], z))
     value = field.add(field.multiply(value, z), coefficient)
   }
 
@@ -29,20 +72,64 @@ pub fn Polynomial.at(self, z: Element) -> Element {
 }
 
 pub fn Polynomial.plus_multiple(self, other: Polynomial, scale: Element) -> Polynomial {
+  claim every z: Element {
+    congruent(result.value(z), @value(z) + scale * other.value(z))
+  }
+
+  claim result.degree() <= max(@degree(), other.degree())
+  claim if scale != 0 and other.degree() > @degree() { result.degree() == other.degree() }
+
   var sum = copy @coefficients
   sum.grow_to(other.coefficients.size, 0)
   add_multiple(edit sum, other.coefficients, scale)
+  proof field.product_is_zero(term(other.coefficients, other.degree()), scale)
+  prove every z: Element {
+    congruent(evaluate(sum, z), @value(z) + scale * other.value(z))
+  } by {
+    value_of_sum(sum, @coefficients, other.coefficients, scale, 0, z)
+  }
+
   Polynomial(sum)
 }
 
 pub fn Polynomial.minus(self, other: Polynomial) -> Polynomial {
-  @plus_multiple(other, field.prime - 1)
+  claim every z: Element { congruent(result.value(z), @value(z) - other.value(z)) }
+  claim if other.degree() > @degree() { result.degree() == other.degree() }
+
+  @plus_multiple(other, prime - 1)
 }
 
 pub fn Polynomial.times(self, other: Polynomial) -> Polynomial {
+  claim every z: Element { congruent(result.value(z), @value(z) * other.value(z)) }
+  claim result.degree()
+    == if @is_zero() or other.is_zero() { -1 } else { @degree() + other.degree() }
+
   var product: List<Element> = List.filled(@coefficients.size + other.coefficients.size, 0)
+  prove every z: Element { evaluate(product, z) == 0 } by { zeros_add_nothing([], product, z) }
   for shift, coefficient in @coefficients {
+    invariant product.size == @coefficients.size + other.coefficients.size
+    invariant every z: Element {
+      congruent(evaluate(product, z), evaluate(@coefficients[..shift], z) * other.value(z))
+    }
+
+    invariant every i in 0..product.size {
+      if shift == 0 or other.is_zero() or i >= shift + other.degree() { product[i] == 0 }
+    }
+
+    invariant if shift > 0 and not other.is_zero() and @coefficients[shift - 1] != 0 {
+      product[shift - 1 + other.degree()] != 0
+    }
+
+    spec before = product
     add_multiple(edit product[shift..], other.coefficients, coefficient)
+    proof field.product_is_zero(term(other.coefficients, other.degree()), coefficient)
+    prove has_multiple_added(product, before, other.coefficients, coefficient, shift)
+    prove every z: Element {
+      congruent(evaluate(product, z), evaluate(@coefficients[..shift + 1], z) * other.value(z))
+    } by {
+      value_of_sum(product, before, other.coefficients, coefficient, shift, z)
+      value_of_next_term(@coefficients, shift, z)
+    }
   }
 
   Polynomial(product)
@@ -50,13 +137,62 @@ pub fn Polynomial.times(self, other: Polynomial) -> Polynomial {
 
 pub fn Polynomial.divided_by(self, divisor: Polynomial) -> Division {
   require not divisor.is_zero()
+  claim every z: Element {
+    congruent(@value(z), result.quotient.value(z) * divisor.value(z) + result.remainder.value(z))
+  }
+
+  claim result.remainder.degree() < divisor.degree()
+  claim result.quotient.degree() == max(@degree() - divisor.degree(), -1)
+  claim if @degree() < divisor.degree() { result.remainder == self }
 
   reciprocal = field.inverse(divisor.coefficients[divisor.degree()])
   var remainder = copy @coefficients
   var quotient: List<Element> = List.filled(max(@degree() - divisor.degree() + 1, 0), 0)
+  spec steps = quotient.size
   for shift in reverse 0..quotient.size {
+    invariant quotient.size == steps and remainder.size == @coefficients.size
+    invariant every z: Element {
+      congruent(
+        @value(z),
+        Int(z).power(shift) * evaluate(quotient[shift..], z) * divisor.value(z)
+          + evaluate(remainder, z),
+      )
+    }
+
+    invariant every i in shift + divisor.degree()..remainder.size { remainder[i] == 0 }
+    invariant if shift == steps { remainder == @coefficients } else { quotient[steps - 1] != 0 }
+
+    spec before = remainder
+    spec higher = quotient[shift + 1..]
     quotient[shift] = field.multiply(remainder[shift + divisor.degree()], reciprocal)
     add_multiple(edit remainder[shift..], divisor.coefficients, field.subtract(0, quotient[shift]))
+    spec scale = field.subtract(0, quotient[shift])
+    prove has_multiple_added(remainder, before, divisor.coefficients, scale, shift)
+    proof leading_term_cancels(
+      before[shift + divisor.degree()],
+      divisor.coefficients[divisor.degree()],
+      reciprocal,
+      quotient[shift],
+      scale,
+    )
+    prove quotient[shift..] == [quotient[shift]] + higher
+    prove every z: Element {
+      congruent(
+        @value(z),
+        Int(z).power(shift) * evaluate(quotient[shift..], z) * divisor.value(z)
+          + evaluate(remainder, z),
+      )
+    } by {
+      value_of_sum(remainder, before, divisor.coefficients, scale, shift, z)
+      prove evaluate(quotient[shift..], z) == quotient[shift] + z * evaluate(higher, z)
+      prove Int(z).power(shift + 1) == z * Int(z).power(shift)
+      field.congruent_products(
+        scale,
+        -Int(quotient[shift]),
+        Int(z).power(shift) * divisor.value(z),
+        Int(z).power(shift) * divisor.value(z),
+      )
+    }
   }
 
   Division { quotient: Polynomial(quotient), remainder: Polynomial(remainder) }
@@ -65,14 +201,27 @@ pub fn Polynomial.divided_by(self, divisor: Polynomial) -> Division {
 // Scales it so that its highest coefficient is 1, which keeps its roots.
 pub fn Polynomial.monic(self) -> Polynomial {
   require not @is_zero()
+  claim result.degree() == @degree() and result.coefficients[@degree()] == 1
+  claim every z: Element { result.has_root(z) == @has_root(z) }
 
   reciprocal = field.inverse(@coefficients[@degree()])
-  Polynomial(@coefficients.map(coefficient => field.multiply(coefficient, reciprocal)))
+  scaled = @coefficients.map(coefficient => field.multiply(coefficient, reciprocal))
+  prove every z: Element { congruent(evaluate(scaled, z), 0) == @has_root(z) } by {
+    value_of_sum(scaled, [], @coefficients, reciprocal, 0, z)
+    field.product_is_zero(reciprocal, @value(z))
+  }
+
+  Polynomial(scaled)
 }
 
 // Nearly all of a comparison's time is spent here.
 fn add_multiple(edit target: [Element], source: [Element], scale: Element) {
   require source.size <= target.size
+  claim every i in 0..source.size {
+    target[i] == ((old target)[i] + source[i] * scale % prime) % prime
+  }
+
+  claim every i in source.size..target.size { target[i] == (old target)[i] }
 
   for i, coefficient in source {
     target[i] = field.add(target[i], field.multiply(coefficient, scale))

@@ -148,3 +148,18 @@ pub proof fn zero_product(a: Int, b: Int) {
 
   if a % prime != 0 and b % prime != 0 { product_is_nonzero(a % prime, b % prime) }
 }
+
+// This is `zero_product` for numbers of either sign.
+pub proof fn product_is_zero(a: Int, b: Int) {
+  claim congruent(a * b, 0) == (congruent(a, 0) or congruent(b, 0))
+
+  zero_product(max(a, -a), max(b, -b))
+}
+
+pub proof fn congruent_products(a: Int, b: Int, c: Int, d: Int) {
+  require congruent(a, b), congruent(c, d)
+  claim congruent(a * c, b * d)
+
+  product_is_zero(a - b, c)
+  product_is_zero(b, c - d)
+}
