@@ -1,7 +1,7 @@
 // Polynomials in z, with coefficients modulo the prime.
 import ./field { Element, congruent, prime }
 
-part proofs/polynomial
+part proofs/polynomial, proofs/algebra
 
 // The constant comes first. The polynomial 0 has no coefficients.
 pub type Polynomial { coefficients: List<Element> } where coefficients.last() != 0
@@ -18,6 +18,28 @@ pub spec fn evaluate(coefficients: [Int], z: Int) -> Int {
 pub inline spec fn Polynomial.value(self, z: Int) -> Int { evaluate(@coefficients, z) }
 
 pub spec fn Polynomial.has_root(self, z: Int) -> Bool { congruent(@value(z), 0) }
+
+// All the roots that it has modulo the prime, in rising order.
+pub spec fn roots_of(coefficients: [Int]) -> [Int] {
+  opaque
+
+  claim result.strictly_sorted((a, b) => a < b)
+  claim every z in result { 0 <= z < prime and congruent(evaluate(coefficients, z), 0) }
+  claim every z: Element { result.has(z) == congruent(evaluate(coefficients, z), 0) }
+
+  range_list(0, prime).filter(z => congruent(evaluate(coefficients, z), 0))
+}
+
+pub inline spec fn Polynomial.roots(self) -> [Int] { roots_of(@coefficients) }
+
+// It has as many different roots as its degree.
+pub spec fn Polynomial.splits(self) -> Bool { @roots().size == @degree() }
+
+// The product of z - root over all the roots, as a whole number of any size.
+pub spec fn product_at(roots: [Int], z: Int) -> Int {
+  last = roots.last() else return 1
+  product_at(roots[..roots.size - 1], z) * (z - last)
+}
 
 // The coefficient of z^i, for any i.
 pub spec fn term(coefficients: [Int], i: Int) -> Int {
