@@ -4,7 +4,7 @@ import ./field { Element, congruent, prime }
 part proofs/polynomial, proofs/algebra
 
 // The constant comes first. The polynomial 0 has no coefficients.
-pub type Polynomial { coefficients: List<Element> } where coefficients.last() != 0
+pub type Polynomial { pub readonly coefficients: List<Element> } where coefficients.last() != 0
 
 pub data Division { quotient: Polynomial, remainder: Polynomial }
 
@@ -39,6 +39,10 @@ pub spec fn Polynomial.splits(self) -> Bool { @roots().size == @degree() }
 pub spec fn product_at(roots: [Int], z: Int) -> Int {
   last = roots.last() else return 1
   product_at(roots[..roots.size - 1], z) * (z - last)
+}
+
+pub spec fn Polynomial.is_product_of(self, roots: [Int]) -> Bool {
+  @degree() == roots.size and every z: Element { congruent(@value(z), product_at(roots, z)) }
 }
 
 // The coefficient of z^i, for any i.

@@ -62,6 +62,26 @@ pub proof fn product_is_trimmed(a: [Int], b: [Int]) {
   field.product_is_zero(a[a.size - 1], b[b.size - 1])
 }
 
+// The product of z - root over all the roots, multiplied out.
+pub spec fn expanded(roots: [Int]) -> [Int] {
+  decreases roots.size
+  claim result.size == roots.size + 1 and result[roots.size] == 1
+
+  last = roots.last() else return [1]
+  product_of(expanded(roots[..roots.size - 1]), [-last, 1])
+}
+
+pub proof fn expanded_has_value(roots: [Int], z: Int) {
+  decreases roots.size
+  claim evaluate(expanded(roots), z) == product_at(roots, z)
+
+  if roots.last() is some(last) {
+    expanded_has_value(roots[..roots.size - 1], z)
+    product_has_value(expanded(roots[..roots.size - 1]), [-last, 1], z)
+    prove evaluate([-last, 1], z) == z - last
+  }
+}
+
 // The quotient of a by z - root.
 spec fn deflated(a: [Int], root: Int) -> [Int] {
   decreases a.size
@@ -188,4 +208,14 @@ pub proof fn same_values_same_polynomial(a: Polynomial, b: Polynomial, points: [
   }
 
   prove term(a.coefficients, gap.size - 1) == term(b.coefficients, gap.size - 1)
+}
+
+pub proof fn is_settled_by_roots(a: Polynomial, roots: [Int]) {
+  require are_distinct_elements(roots), every root in roots { a.has_root(root) }
+  require a.degree() == roots.size, a.coefficients[roots.size] == 1
+  claim a.is_product_of(roots)
+
+  prove every z: Element { congruent(a.value(z), product_at(roots, z)) } by {
+    value_from_roots(a.coefficients, roots, z)
+  }
 }

@@ -1,0 +1,139 @@
+// Proves that the fit finds the true ratio.
+//
+// If two ratios pass through the samples, then their cross products agree at each of the points.
+// With more points than the products' degrees, they agree everywhere.
+part of ratio
+
+spec fn points_of(samples: [Sample]) -> [Int] {
+  claim result.size == samples.size and every i in 0..samples.size { result[i] == samples[i].point }
+
+  samples.map(sample => Int(sample.point))
+}
+
+// ratio.top * truth.bottom - ratio.bottom * truth.top
+spec fn cross(ratio: Ratio, truth: Factored) -> [Int] {
+  sum_of(
+    product_of(ratio.top.coefficients, expanded(truth.bottom)),
+    product_of(ratio.bottom.coefficients, expanded(truth.top)),
+    -1,
+  )
+}
+
+proof fn cross_has_value(ratio: Ratio, truth: Factored, z: Int) {
+  claim evaluate(cross(ratio, truth), z)
+    == ratio.top.value(z) * product_at(truth.bottom, z)
+      - ratio.bottom.value(z) * product_at(truth.top, z)
+
+  (top, bottom) = (expanded(truth.top), expanded(truth.bottom))
+  polynomial.expanded_has_value(truth.top, z)
+  polynomial.expanded_has_value(truth.bottom, z)
+  polynomial.product_has_value(ratio.top.coefficients, bottom, z)
+  polynomial.product_has_value(ratio.bottom.coefficients, top, z)
+  polynomial.sum_has_value(
+    product_of(ratio.top.coefficients, bottom),
+    product_of(ratio.bottom.coefficients, top),
+    -1,
+    z,
+  )
+}
+
+proof fn cross_vanishes(ratio: Ratio, truth: Factored, samples: [Sample]) {
+  require ratio.fits(samples), truth.fits(samples)
+  claim vanishes_at(cross(ratio, truth), points_of(samples))
+
+  prove every sample in samples { congruent(evaluate(cross(ratio, truth), sample.point), 0) } by {
+    z = sample.point
+    (top, bottom) = (product_at(truth.top, z), product_at(truth.bottom, z))
+    cross_has_value(ratio, truth, z)
+    field.congruent_products(
+      ratio.top.value(z),
+      sample.value * ratio.bottom.value(z),
+      bottom,
+      bottom,
+    )
+    field.congruent_products(
+      ratio.bottom.value(z),
+      ratio.bottom.value(z),
+      top,
+      sample.value * bottom,
+    )
+  }
+}
+
+// No sample's value is 0, so a top of 0 would give the bottom a root at every point.
+proof fn top_is_nonzero(ratio: Ratio, samples: [Sample]) {
+  require samples.all_distinct(sample => sample.point), ratio.fits(samples)
+  require 0 <= ratio.bottom.degree() < samples.size
+  claim not ratio.top.is_zero()
+
+  if ratio.top.is_zero() {
+    prove every sample in samples { ratio.bottom.has_root(sample.point) } by {
+      field.product_is_zero(sample.value, ratio.bottom.value(sample.point))
+    }
+
+    polynomial.roots_are_few(ratio.bottom.coefficients, points_of(samples))
+  }
+}
+
+pub proof fn has_true_roots(ratio: Ratio, truth: Factored, samples: [Sample]) {
+  require samples.all_distinct(sample => sample.point), ratio.fits(samples), truth.fits(samples)
+  require 0 <= ratio.top.degree() < samples.size - truth.bottom.size
+  require 0 <= ratio.bottom.degree() < samples.size - truth.top.size
+  claim every root in truth.top { ratio.top.has_root(root) }
+  claim every root in truth.bottom { ratio.bottom.has_root(root) }
+  claim truth.top.size <= ratio.top.degree(), truth.bottom.size <= ratio.bottom.degree()
+
+  cross_vanishes(ratio, truth, samples)
+  prove every z: Element {
+    (not truth.top.has(z) or ratio.top.has_root(z))
+      and (not truth.bottom.has(z) or ratio.bottom.has_root(z))
+  } by {
+    polynomial.too_many_roots(cross(ratio, truth), points_of(samples), z)
+    cross_has_value(ratio, truth, z)
+    polynomial.product_vanishes_at_roots(truth.top, z)
+    polynomial.product_vanishes_at_roots(truth.bottom, z)
+    field.product_is_zero(ratio.top.value(z), product_at(truth.bottom, z))
+    field.product_is_zero(ratio.bottom.value(z), product_at(truth.top, z))
+  }
+
+  polynomial.roots_are_few(ratio.top.coefficients, truth.top)
+  polynomial.roots_are_few(ratio.bottom.coefficients, truth.bottom)
+}
+
+// Cross products of different degrees don't cancel, so the larger has to allow a root at each
+// point.
+proof fn uneven_cross_is_large(ratio: Ratio, truth: Factored, samples: [Sample]) {
+  require samples.all_distinct(sample => sample.point), ratio.fits(samples), truth.fits(samples)
+  require not ratio.top.is_zero()
+
+  spec left = ratio.top.degree() + truth.bottom.size
+  spec right = if ratio.bottom.is_zero() { -1 } else { ratio.bottom.degree() + truth.top.size }
+  claim left == right or max(left, right) >= samples.size
+
+  if left != right {
+    cross_vanishes(ratio, truth, samples)
+    polynomial.product_is_trimmed(ratio.top.coefficients, expanded(truth.bottom))
+    if not ratio.bottom.is_zero() {
+      polynomial.product_is_trimmed(ratio.bottom.coefficients, expanded(truth.top))
+    }
+
+    prove is_trimmed(cross(ratio, truth))
+    polynomial.roots_are_few(cross(ratio, truth), points_of(samples))
+  }
+}
+
+// The current ratio's cross products are even, so the previous one's aren't. That makes the true
+// bottom as large as the current one.
+proof fn is_in_lowest_terms(previous: Ratio, current: Ratio, truth: Factored, samples: [Sample]) {
+  require samples.all_distinct(sample => sample.point), truth.fits(samples)
+  require previous.fits(samples), current.fits(samples)
+  require current.top.degree() < previous.top.degree()
+  require previous.bottom.degree() < current.bottom.degree()
+  require previous.top.degree() + current.bottom.degree() == samples.size
+  require 0 <= current.top.degree() < samples.size - truth.bottom.size
+  require 0 <= current.bottom.degree() < samples.size - truth.top.size
+  claim current.top.degree() <= truth.top.size, current.bottom.degree() <= truth.bottom.size
+
+  uneven_cross_is_large(current, truth, samples)
+  uneven_cross_is_large(previous, truth, samples)
+}
