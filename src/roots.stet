@@ -13,11 +13,9 @@ pub fn find(whole: Polynomial) -> List<Element>? {
     if piece.degree() == 1 {
       roots.push(field.subtract(0, piece.monic().at(0)))
     } else if piece.degree() > 1 {
-      // If this shift doesn't split the piece, it comes back whole and gets the next one.
-      factor = square_part(piece, shift)
+      factor = smaller_factor(piece, edit shift)
       pending.push(piece.divided_by(factor).quotient)
       pending.push(factor)
-      shift += 1
     }
   }
 
@@ -30,6 +28,15 @@ pub fn find(whole: Polynomial) -> List<Element>? {
 fn has_all_roots(whole: Polynomial) -> Bool {
   z = polynomial.with_root(0)
   power(z, prime, whole) == z.divided_by(whole).remainder
+}
+
+// Tries one shift after another until the piece splits. They wrap around, so none is out of reach.
+fn smaller_factor(piece: Polynomial, edit shift: Element) -> Polynomial {
+  loop {
+    factor = square_part(piece, shift)
+    shift = field.add(shift, 1)
+    if 0 < factor.degree() < piece.degree() { return factor }
+  }
 }
 
 // Returns the factor with those roots for which root - shift is a nonzero square, as about half

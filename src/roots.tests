@@ -21,3 +21,10 @@ test "a repeated root is refused" (roots: List<Element>, repeated: Element) {
 test "a factor with no root is refused" (roots: Set<Element>) {
   expect find(with_roots(roots.keys()).times(Polynomial([prime - 7, 0, 1]))) is none
 }
+
+// At the last shift the roots give 1 and 2, which are both squares.
+test "the shifts wrap around" {
+  var shift: Element = prime - 1
+  expect smaller_factor(with_roots([0, 1]), edit shift).monic() == with_roots([1])
+  expect shift == 1
+}
