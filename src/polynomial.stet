@@ -125,10 +125,13 @@ pub fn Polynomial.minus(self, other: Polynomial) -> Polynomial {
   @plus_multiple(other, prime - 1)
 }
 
+pub spec fn Polynomial.is_times(self, a: Polynomial, b: Polynomial) -> Bool {
+  @degree() == (if a.is_zero() or b.is_zero() { -1 } else { a.degree() + b.degree() })
+    and every z: Element { congruent(@value(z), a.value(z) * b.value(z)) }
+}
+
 pub fn Polynomial.times(self, other: Polynomial) -> Polynomial {
-  claim every z: Element { congruent(result.value(z), @value(z) * other.value(z)) }
-  claim result.degree()
-    == if @is_zero() or other.is_zero() { -1 } else { @degree() + other.degree() }
+  claim result.is_times(self, other)
 
   var product: List<Element> = List.filled(@coefficients.size + other.coefficients.size, 0)
   prove every z: Element { evaluate(product, z) == 0 } by { zeros_add_nothing([], product, z) }
@@ -161,15 +164,18 @@ pub fn Polynomial.times(self, other: Polynomial) -> Polynomial {
   Polynomial(product)
 }
 
+pub spec fn Division.is_of(self, dividend: Polynomial, divisor: Polynomial) -> Bool {
+  @remainder.degree() < divisor.degree()
+    and @quotient.degree() == max(dividend.degree() - divisor.degree(), -1)
+    and (dividend.degree() >= divisor.degree() or @remainder == dividend)
+    and every z: Element {
+      congruent(dividend.value(z), @quotient.value(z) * divisor.value(z) + @remainder.value(z))
+    }
+}
+
 pub fn Polynomial.divided_by(self, divisor: Polynomial) -> Division {
   require not divisor.is_zero()
-  claim every z: Element {
-    congruent(@value(z), result.quotient.value(z) * divisor.value(z) + result.remainder.value(z))
-  }
-
-  claim result.remainder.degree() < divisor.degree()
-  claim result.quotient.degree() == max(@degree() - divisor.degree(), -1)
-  claim if @degree() < divisor.degree() { result.remainder == self }
+  claim result.is_of(self, divisor)
 
   reciprocal = field.inverse(divisor.coefficients[divisor.degree()])
   var remainder = copy @coefficients

@@ -30,7 +30,7 @@ proof fn squared_is_power(x: Int, times: Int, modulus: Int) {
   }
 }
 
-proof fn power_of_one(k: Int) {
+pub proof fn power_of_one(k: Int) {
   decreases k
   claim 1.power(k) == 1
 
@@ -162,4 +162,15 @@ pub proof fn congruent_products(a: Int, b: Int, c: Int, d: Int) {
 
   product_is_zero(a - b, c)
   product_is_zero(b, c - d)
+}
+
+pub proof fn congruent_powers(a: Int, b: Int, n: Int) {
+  require congruent(a, b)
+  decreases n
+  claim congruent(a.power(n), b.power(n))
+
+  if n > 0 {
+    congruent_powers(a, b, n - 1)
+    congruent_products(a, b, a.power(n - 1), b.power(n - 1))
+  }
 }
