@@ -35,6 +35,13 @@ pub inline spec fn Polynomial.roots(self) -> [Int] { roots_of(@coefficients) }
 // It has as many different roots as its degree.
 pub spec fn Polynomial.splits(self) -> Bool { @roots().size == @degree() }
 
+// It splits, and its roots are some of the other's.
+pub spec fn Polynomial.is_factor_of(self, other: Polynomial) -> Bool {
+  @splits() and every z: Element {
+    if @has_root(z) { other.has_root(z) }
+  }
+}
+
 // The product of z - root over all the roots, as a whole number of any size.
 pub spec fn product_at(roots: [Int], z: Int) -> Int {
   last = roots.last() else return 1

@@ -4,21 +4,39 @@ import ./polynomial {
   Division, Polynomial, evaluate, expanded, is_trimmed, product_at, product_of, sum_of,
 }
 
-part proofs/powers
+part proofs/powers, proofs/splitting
 
 // Returns the roots in rising order, or none unless there are as many different ones as the degree.
 pub fn find(whole: Polynomial) -> List<Element>? {
   require not whole.is_zero()
+  claim (result is not none) == whole.splits()
+  claim if result is some(found) {
+    found.strictly_sorted((a, b) => a < b)
+      and every z: Element { found.has(z) == whole.has_root(z) }
+  }
+
+  claim terminates
 
   if not has_all_roots(whole) { return none }
 
   var roots = List<Element>(), pending: List<Polynomial> = [whole], shift: Element = 0
   while pending.pop() is some(piece) {
+    invariant every factor in pending { factor.splits() }
+    invariant every z: Element {
+      roots.count_of(z) + pending.count(factor => factor.has_root(z)) == Int(whole.has_root(z))
+    }
+
+    decreases pending.sum(factor => max(2 * factor.degree() - 1, 1))
+
     if piece.degree() == 1 {
-      roots.push(field.subtract(0, piece.monic().at(0)))
+      root = field.subtract(0, piece.monic().at(0))
+      proof root_of_line(piece.monic(), root)
+      roots.push(root)
     } else if piece.degree() > 1 {
       factor = smaller_factor(piece, edit shift)
-      pending.push(piece.divided_by(factor).quotient)
+      division = piece.divided_by(factor)
+      proof roots_are_shared_out(piece, factor, division)
+      pending.push(division.quotient)
       pending.push(factor)
     }
   }
@@ -41,8 +59,16 @@ fn has_all_roots(whole: Polynomial) -> Bool {
 
 // Tries one shift after another until the piece splits. They wrap around, so none is out of reach.
 fn smaller_factor(piece: Polynomial, edit shift: Element) -> Polynomial {
+  proved require piece.splits() and piece.degree() > 1
+  claim result.is_factor_of(piece) and 0 < result.degree() < piece.degree()
+
+  spec (a, b) = (piece.roots()[0], piece.roots()[1])
+  spec sure_shift = shift_between(a, b)
   loop {
+    decreases (sure_shift + prime - shift) % prime
+
     factor = square_part(piece, shift)
+    proof if shift == sure_shift { factor_is_smaller(piece, factor, a, b) }
     shift = field.add(shift, 1)
     if 0 < factor.degree() < piece.degree() { return factor }
   }
@@ -51,7 +77,23 @@ fn smaller_factor(piece: Polynomial, edit shift: Element) -> Polynomial {
 // Returns the factor with those roots for which root - shift is a nonzero square, as about half
 // are.
 fn square_part(piece: Polynomial, shift: Element) -> Polynomial {
+  proved require piece.splits() and piece.degree() > 1
+  claim result.is_factor_of(piece)
+  claim every z: Element {
+    result.has_root(z) == (piece.has_root(z) and is_square((z + prime - shift) % prime))
+  }
+
   signs = power(polynomial.with_root(shift), (prime - 1) / 2, piece)
+  prove every z: Element {
+    if piece.has_root(z) {
+      congruent(signs.value(z), 1) == is_square((z + prime - shift) % prime)
+    }
+  } by {
+    base = polynomial.with_root(shift)
+    power_at_root(piece, signs, base, (prime - 1) / 2, z)
+    field.congruent_powers(base.value(z), (z + prime - shift) % prime, (prime - 1) / 2)
+  }
+
   common_factor(piece, signs.minus(Polynomial([1])))
 }
 
@@ -102,10 +144,26 @@ fn power(base: Polynomial, exponent: u64, modulus: Polynomial) -> Polynomial {
 }
 
 fn common_factor(take a: Polynomial, take b: Polynomial) -> Polynomial {
+  proved require a.splits()
+  claim result.splits()
+  claim every z: Element { result.has_root(z) == (a.has_root(z) and b.has_root(z)) }
+
+  spec (first, second) = (a, b)
+  spec var cofactors = Cofactors { of_a: [1], of_b: [] }
   while not b.is_zero() {
-    remainder = a.divided_by(b).remainder
-    a = replace(edit b, remainder)
+    invariant not a.is_zero() and cofactors.make(first, a, b)
+    invariant every z: Element {
+      (a.has_root(z) and b.has_root(z)) == (first.has_root(z) and second.has_root(z))
+    }
+
+    decreases b.degree()
+
+    division = a.divided_by(b)
+    proof step_keeps_factors(cofactors, first, a, b, division)
+    spec cofactors = cofactors.after(division)
+    a = replace(edit b, division.remainder)
   }
 
+  proof divisor_splits(first, a, cofactors.of_a)
   a
 }
