@@ -3,15 +3,15 @@
 // Dividing one summary's values by the other's cancels the files that both hold. What's left is a
 // ratio whose top has the files that only the first holds as its roots, and whose bottom has those
 // that only the second holds.
-import ./field { prime }
-import ./polynomial { Polynomial }
-import ./ratio { Sample }
+import ./field { Element, congruent, prime }
+import ./polynomial { Polynomial, product_at }
+import ./ratio { Factored, Sample }
 import ./roots
 import ./summary {
   FileNumber, Summary, exact_value, first_point, spare_checks, value_at, values_beyond_capacity,
 }
 
-part proofs/exactness
+part proofs/exactness, proofs/recovery
 
 // Each list is in rising order.
 pub data Differences { first_lacks: List<FileNumber>, second_lacks: List<FileNumber> }
@@ -22,26 +22,68 @@ pub type Withheld =
 
 pub fn compare(first: Summary, second: Summary) -> Differences {
   claim if succeeds { result.explains(first, second) }
+  claim every truth: Differences {
+    if truth.accounts_for(first, second) and truth.count() <= shared_capacity(first, second) {
+      succeeds
+    }
+  }
+
+  claim if fails :too_short(at_least) {
+    at_least > shared_capacity(first, second)
+      and (at_least == shared_capacity(first, second) + 1
+        or at_least == (first.file_count - second.file_count).abs())
+  }
+
+  claim never panics
+  claim terminates
 
   capacity = min(first.capacity(), second.capacity())
   surplus = first.file_count - second.file_count
   if surplus.abs() > capacity { fail Withheld.too_short(surplus.abs()) }
 
-  samples = List.filled_by(capacity + values_beyond_capacity, index => Sample {
-    point: summary.point(index),
-    value: field.divide(first.values[index], second.values[index]),
-  })
-
   // The top's degree is the bottom's plus the surplus, and together they're within the capacity.
+  samples = quotients(first, second)
   fit_size = samples.size - spare_checks
   fitted = ratio.fit(samples[..fit_size], (capacity + surplus) / 2)
+  prove every truth: Differences {
+    if truth.accounts_for(first, second) and truth.count() <= capacity {
+      truth.is_ratio(fitted) and fitted.fits(samples)
+    }
+  } by {
+    truth_fits(truth, first, second, samples)
+    prove truth.factored().fits(samples[..fit_size])
+    true_ratio_fits(truth, fitted, samples)
+  }
+
   if not samples[fit_size..].all(spare => fitted.matches(spare)) {
     fail Withheld.too_short(capacity + 1)
   }
 
   found = Differences { first_lacks: files_in(fitted.bottom), second_lacks: files_in(fitted.top) }
+  prove every truth: Differences {
+    if truth.accounts_for(first, second) and truth.count() <= capacity {
+      found.explains(first, second)
+    }
+  } by {
+    sorted_truth_explains(truth, found, first, second)
+  }
+
   if not found.passes_checks(first, second) { fail Withheld.inconsistent }
   found
+}
+
+// The first summary's values divided by the second's, as far as both go.
+fn quotients(first: Summary, second: Summary) -> List<Sample> {
+  claim are_quotients(result, first, second)
+
+  List.filled_by(min(first.values.size, second.values.size), index => Sample {
+    point: summary.point(index),
+    value: field.divide(first.values[index], second.values[index]),
+  })
+}
+
+pub spec fn shared_capacity(first: Summary, second: Summary) -> Int {
+  min(first.capacity(), second.capacity())
 }
 
 pub spec fn not_in(files: [FileNumber], other: [FileNumber]) -> [FileNumber] {
@@ -70,7 +112,55 @@ pub proof fn answer_is_exact(
   }
 }
 
+// And then there is an answer. They're never called too short or inconsistent.
+pub proof fn differences_are_found(
+  a: [FileNumber],
+  b: [FileNumber],
+  first: Summary,
+  second: Summary,
+) {
+  require a.all_distinct(number => number), b.all_distinct(number => number)
+  require first.describes(a), second.describes(b)
+  require not_in(a, b).size + not_in(b, a).size <= min(first.capacity(), second.capacity())
+  claim compare(first, second) succeeds
+
+  truth_accounts_for(a, b, first, second, Differences {
+    first_lacks: not_in(b, a),
+    second_lacks: not_in(a, b),
+  })
+}
+
+// "The lists differ by at least N files" is true of any two lists, and N is over the capacity.
+pub proof fn refusal_is_true(a: [FileNumber], b: [FileNumber], first: Summary, second: Summary) {
+  require a.all_distinct(number => number), b.all_distinct(number => number)
+  require first.describes(a), second.describes(b)
+  claim if compare(first, second) fails :too_short(at_least) {
+    min(first.capacity(), second.capacity()) < at_least <= not_in(a, b).size + not_in(b, a).size
+  }
+
+  truth_accounts_for(a, b, first, second, Differences {
+    first_lacks: not_in(b, a),
+    second_lacks: not_in(a, b),
+  })
+}
+
 fn files_in(side: Polynomial) -> List<FileNumber> {
+  require not side.is_zero()
+  claim never fails :too_short(_)
+  claim every files: List<FileNumber> {
+    if files.all_distinct(file => file) and side.is_product_of(files) {
+      succeeds and rises(result) and every file: FileNumber { result.has(file) == files.has(file) }
+    }
+  }
+
+  prove every files: List<FileNumber> {
+    if files.all_distinct(file => file) and side.is_product_of(files) {
+      side.splits() and every z: Element { side.has_root(z) == files.any(file => file == z) }
+    }
+  } by {
+    polynomial.product_splits(side, files)
+  }
+
   numbers = roots.find(side) else fail Withheld.inconsistent
   numbers.map(number => FileNumber.of(number) else fail Withheld.inconsistent)
 }
@@ -86,7 +176,21 @@ pub spec fn Differences.explains(self, first: Summary, second: Summary) -> Bool 
   @first_lacks.size + @second_lacks.size + values_beyond_capacity <= shared
     and rises(@first_lacks)
     and rises(@second_lacks)
-    and (every file in @first_lacks { not @second_lacks.has(file) })
+    and @balances(first, second)
+}
+
+// The same, for files in any order and any number of them.
+pub spec fn Differences.accounts_for(self, first: Summary, second: Summary) -> Bool {
+  @first_lacks.all_distinct(file => file)
+    and @second_lacks.all_distinct(file => file)
+    and @balances(first, second)
+}
+
+pub spec fn Differences.count(self) -> Int { @first_lacks.size + @second_lacks.size }
+
+pub spec fn Differences.balances(self, first: Summary, second: Summary) -> Bool {
+  shared = min(first.values.size, second.values.size)
+  (every file in @first_lacks { not @second_lacks.has(file) })
     and @first_lacks.size <= second.file_count
     and first.file_count + @first_lacks.size == second.file_count + @second_lacks.size
     and every index in 0..shared {

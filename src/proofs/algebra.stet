@@ -219,3 +219,16 @@ pub proof fn is_settled_by_roots(a: Polynomial, roots: [Int]) {
     value_from_roots(a.coefficients, roots, z)
   }
 }
+
+pub proof fn product_splits(a: Polynomial, roots: [Int]) {
+  require are_distinct_elements(roots), a.is_product_of(roots)
+  claim a.splits() and every z: Element { a.has_root(z) == roots.has(z) }
+
+  prove every z: Element { a.has_root(z) == roots.has(z) } by {
+    product_vanishes_at_roots(roots, z)
+  }
+
+  roots_are_few(a.coefficients, a.roots())
+  prove every root in roots { a.roots().has(root) } by { prove a.has_root(u64(root)) }
+  pigeonhole(roots, z => z, a.roots())
+}
