@@ -28,6 +28,12 @@ pub fn compare(first: Summary, second: Summary) -> Differences {
     }
   }
 
+  claim every truth: Differences {
+    if truth.accounts_for(first, second) and is_just_over(truth.count(), first, second) {
+      fails :too_short(_)
+    }
+  }
+
   claim if fails :too_short(at_least) {
     at_least > shared_capacity(first, second)
       and (at_least == shared_capacity(first, second) + 1
@@ -55,8 +61,13 @@ pub fn compare(first: Summary, second: Summary) -> Differences {
     true_ratio_fits(truth, fitted, samples)
   }
 
-  if not samples[fit_size..].all(spare => fitted.matches(spare)) {
-    fail Withheld.too_short(capacity + 1)
+  // The spare values are the real test, but rescaling may have moved the ratio off the others.
+  if not samples.all(sample => fitted.matches(sample)) { fail Withheld.too_short(capacity + 1) }
+  prove every truth: Differences {
+    if truth.accounts_for(first, second) { not is_just_over(truth.count(), first, second) }
+  } by {
+    truth_fits(truth, first, second, samples)
+    ratio.has_true_roots(fitted, truth.factored(), samples)
   }
 
   found = Differences { first_lacks: files_in(fitted.bottom), second_lacks: files_in(fitted.top) }
@@ -84,6 +95,12 @@ fn quotients(first: Summary, second: Summary) -> List<Sample> {
 
 pub spec fn shared_capacity(first: Summary, second: Summary) -> Int {
   min(first.capacity(), second.capacity())
+}
+
+// This far, the spare values are certain to show that the summaries are too short. Each of the four
+// covers one more file on each side.
+pub spec fn is_just_over(count: Int, first: Summary, second: Summary) -> Bool {
+  shared_capacity(first, second) < count <= shared_capacity(first, second) + 8
 }
 
 pub spec fn not_in(files: [FileNumber], other: [FileNumber]) -> [FileNumber] {
@@ -137,6 +154,23 @@ pub proof fn refusal_is_true(a: [FileNumber], b: [FileNumber], first: Summary, s
   claim if compare(first, second) fails :too_short(at_least) {
     min(first.capacity(), second.capacity()) < at_least <= not_in(a, b).size + not_in(b, a).size
   }
+
+  truth_accounts_for(a, b, first, second, Differences {
+    first_lacks: not_in(b, a),
+    second_lacks: not_in(a, b),
+  })
+}
+
+pub proof fn longer_summary_is_asked_for(
+  a: [FileNumber],
+  b: [FileNumber],
+  first: Summary,
+  second: Summary,
+) {
+  require a.all_distinct(number => number), b.all_distinct(number => number)
+  require first.describes(a), second.describes(b)
+  require is_just_over(not_in(a, b).size + not_in(b, a).size, first, second)
+  claim compare(first, second) fails :too_short(_)
 
   truth_accounts_for(a, b, first, second, Differences {
     first_lacks: not_in(b, a),

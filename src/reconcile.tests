@@ -83,6 +83,43 @@ test "summaries that differ by a constant factor aren't taken for equal" {
   expect compare(doubled, plain) fails :too_short(5)
 }
 
+test "a ratio that matches only the spare values is too short" {
+  plain = summarize([1, 2], 4)
+  var doubled = copy plain
+  for index in 0..plain.values.size - spare_checks {
+    doubled.values[index] = field.add(plain.values[index], plain.values[index])
+  }
+
+  expect compare(doubled, plain) fails :too_short(5)
+}
+
+// The proofs stop at 8 over the capacity. The counts are equal, so only the values can tell.
+test "lists that are far over the capacity are too short" (files: Set<FileNumber>, capacity: u8) {
+  half = files.size / 2
+  expect_model(files.keys()[..half], files.keys()[half..2 * half], Int(capacity) % 3, 2)
+}
+
+// Modulo this prime, 2 has a short cycle, so its powers are where a coincidence is likeliest.
+test "regular lists that are far over the capacity are too short" {
+  (size, capacity) = (each(6, 16, 31), each(0..=3))
+  powers = List.filled_by(2 * size, i => FileNumber(1 << i))
+  run = List.filled_by(2 * size, i => FileNumber(i))
+  for files in [
+    powers,
+    run,
+    run.map(i => FileNumber(i << 32)),
+    run.map(i => FileNumber(Int.max_value() - i)),
+  ] {
+    expect_model(files[..size], files[size..], capacity, capacity)
+    expect_model(
+      List.filled_by(size, i => files[2 * i]),
+      List.filled_by(size, i => files[2 * i + 1]),
+      capacity,
+      capacity,
+    )
+  }
+}
+
 test "arbitrary summaries get a checked answer or none" (first: Summary, second: Summary) {
   found = compare(first, second) catch _ { return }
   expect found.passes_checks(first, second)
