@@ -35,6 +35,9 @@ const exit_too_short: u8 = 3
 
 data Trouble { message: Text }
 
+// Only `io.update` writes. It replaces a file whole, and takes turns with other runs.
+claim never uses files except [files.read, io.update]
+
 fn main() -> u8 {
   command = cli.read<Command>("missing-files") catch e { return cli.report(e) }
   run(command) catch e {
@@ -63,6 +66,12 @@ fn run(command: Command) -> u8 {
 }
 
 fn summarize(list: cli.FileOrDash, options: SummarizeOptions) {
+  // What's summarized is all that was read, at the capacity that was asked for.
+  claim before file_list.parse(text) { io.Reader.read_all returned text }
+  claim before summary.summarize(listed, capacity) {
+    file_list.parse returned listed and capacity == options.capacity
+  }
+
   files = file_list.parse(io.reader_or_stdin(list.path()).read_all()) catch file_list.BadLine(bad) {
     name = list.file()?.text() else "standard input"
     fail Trouble {
@@ -84,6 +93,23 @@ fn summarize(list: cli.FileOrDash, options: SummarizeOptions) {
 fn compare(first_file: cli.File, second_file: cli.File) -> u8 {
   // Nothing is listed until the answer has passed its checks.
   claim before print_lacking(_, _) { reconcile.compare returned _ }
+  claim before reconcile.compare(a, b) {
+    load(first_file) returned a and load(second_file) returned b
+  }
+
+  // It prints the whole answer, each file beside the name of the summary that lacks it.
+  claim if succeeds and result != exit_too_short {
+    any reconcile.compare returned answer {
+      io.printed()
+          == listing(first_file.text(), answer.first_lacks)
+            + listing(second_file.text(), answer.second_lacks)
+        and result == if answer.count() == 0 { exit_ok } else { exit_different }
+    }
+  }
+
+  claim if succeeds {
+    (result == exit_too_short) == reconcile.compare failed :too_short(_)
+  }
 
   (first, second) = (load(first_file), load(second_file))
   found = reconcile.compare(first, second) catch reason {
@@ -123,9 +149,11 @@ fn request_for_longer(offered: [Offer], at_least: Size) -> Text {
     + "Make {too_short.join(" and ")} again with --capacity {suggested} or more"
 }
 
-fn print_lacking(name: Str, files: [FileNumber]) {
+fn print_lacking(name: Str, files: [FileNumber]) { io.write_stdout(listing(name, files)) }
+
+fn listing(name: Str, files: [FileNumber]) -> Text {
   shown = printf.replace_control_chars(name)
-  io.write_stdout(files.map(file => "{shown} lacks {file}\n").join(""))
+  files.map(file => "{shown} lacks {file}\n").join("")
 }
 
 fn update(file: cli.File, change: pure fn(Summary) -> Summary fails summary.UpdateError) {
