@@ -154,3 +154,98 @@ test "whatever fails, the summary is the old one or the new one" with scenarios 
     check_all_or_nothing(write.arguments)
   })
 }
+
+type Mirror = east | west
+type Slot = Int where 0 <= it < 8
+type SmallCapacity = Int where 0 <= it <= 9
+type Step = toggle(Mirror, Slot) | rebuild(Mirror, SmallCapacity)
+type Steps = List<Step> where it.size <= 10
+
+// With so few files, the mirrors often share one, and the same one comes and goes.
+const few_files: List<Int> = [0, 1, 2, 10, 1_000_000, 1 << 32, 1 << 62, Int.max_value()]
+
+data ModelMirror { name: Text, held: List<Int>, capacity: Int }
+
+fn ModelMirror.rebuild(self) {
+  // The list has every file twice.
+  list = (@held + @held).map(file => "{file}\n").join("")
+  expect_quiet("summarize - -o {@name} -c {@capacity}", input: list)
+}
+
+fn ModelMirror.lacks(self, other: ModelMirror) -> List<Text> {
+  other.held.filter(file => not @held.has(file)).sorted().map(file => "{@name} lacks {file}\n")
+}
+
+fn expect_comparison(first: ModelMirror, second: ModelMirror) {
+  lines = first.lacks(second) + second.lacks(first)
+  (shorter, longer) = (min(first.capacity, second.capacity), max(first.capacity, second.capacity))
+  compared = run_command("compare {first.name} {second.name}")
+  if lines.size <= shorter {
+    expect compared == CommandResult { exit_code: u8(min(lines.size, 1)), stdout: lines.join("") }
+    return
+  }
+
+  at_least = max(shorter + 1, (first.held.size - second.held.size).abs())
+  names = [first, second].filter(mirror => mirror.capacity < at_least).map(mirror => mirror.name)
+  suggested = if longer >= at_least { longer } else { max(2 * (at_least - 1), 1) }
+  expect compared == asks("{at_least.with_noun("file")}", names.join(" and "), suggested)
+
+  // Whatever the wording, the advice has to be true, and following it has to get somewhere.
+  expect shorter < at_least <= lines.size and suggested >= at_least
+}
+
+test "the commands agree with two plain lists" (steps: Steps) with scenarios {
+  with_tool(() => {
+    var mirrors = [
+      ModelMirror { name: "east", held: [1, 0], capacity: 3 },
+      ModelMirror { name: "west", held: [10, 1], capacity: 2 },
+    ]
+    for mirror in mirrors { mirror.rebuild() }
+
+    for step in steps {
+      match step {
+        :toggle(side, slot) => {
+          edit mirror = mirrors[Int(side)]
+          file = few_files[slot]
+          if mirror.held.find(file) is some(at) {
+            _ = mirror.held.remove(at)
+            expect_quiet("remove {mirror.name} {file}")
+          } else {
+            mirror.held.push(file)
+            expect_quiet("add {mirror.name} {file}")
+          }
+        }
+        :rebuild(side, capacity) => {
+          mirrors[Int(side)].capacity = capacity
+          mirrors[Int(side)].rebuild()
+        }
+      }
+
+      expect_comparison(mirrors[0], mirrors[1])
+    }
+
+    for mirror in mirrors {
+      updated = read_file_bytes(mirror.name)
+      mirror.rebuild()
+      expect read_file_bytes(mirror.name) == updated
+    }
+  })
+}
+
+// An update that got past the damage would save it with a good checksum.
+test "no command uses or updates a summary that has a changed byte" (position: u16, change: u8)
+    with scenarios {
+  with_tool(() => {
+    expect_quiet("summarize a.txt -o a")
+    var damaged = read_file_bytes("a") else panic("it was just saved")
+    at = Int(position) % damaged.size
+    damaged[at] ^= max(change, 1)
+    write_file("b", damaged)
+    reason = if at < 4 { "it isn't a summary" } else { "the summary is damaged or incomplete" }
+    for arguments in ["compare a b", "compare b a", "info b", "add b 9", "remove b 1"] {
+      expect run_command(arguments) == refused("b: {reason}")
+    }
+
+    expect read_file_bytes("b") == damaged
+  })
+}
