@@ -29,6 +29,8 @@ pub fn parse(text: [u8]) -> List<FileNumber> {
       and every i in 0..bad.line_number - 1 { is_readable(lines[i]) }
   }
 
+  claim never panics
+
   var files = List<FileNumber>(), line_number = 0
   for line in (text.strip_prefix("\u{feff}") else text).split('\n') {
     invariant 0 <= line_number <= lines.size and _rest.remaining() == lines[line_number..]

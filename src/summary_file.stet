@@ -20,6 +20,8 @@ pub fn encode(summary: Summary) -> List<u8> {
 pub fn has_marker(saved: [u8]) -> Bool { saved.starts_with(marker) }
 
 pub fn decode(saved: [u8]) -> Summary {
+  claim never panics
+
   if not has_marker(saved) { fail Unreadable.not_a_summary }
   end = saved.size - checksum_size
   body = saved.slice(marker.size, end) else fail Unreadable.damaged
