@@ -34,7 +34,6 @@ pub fn parse(text: [u8]) -> List<FileNumber> {
   var files = List<FileNumber>(), line_number = 0
   for line in (text.strip_prefix("\u{feff}") else text).split('\n') {
     invariant 0 <= line_number <= lines.size and _rest.remaining() == lines[line_number..]
-    invariant every i in 0..line_number { is_readable(lines[i]) }
     invariant every file: FileNumber {
       files.has(file) == lines[..line_number].any(done => names(done, file))
     }

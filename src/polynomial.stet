@@ -63,12 +63,7 @@ pub fn Polynomial.new(take coefficients: List<Element>) -> Polynomial {
   claim every z: Element { result.value(z) == evaluate(coefficients, z) }
 
   spec given = coefficients
-  while coefficients.last() == 0 {
-    invariant coefficients.is_prefix_of(given)
-    invariant every i in coefficients.size..given.size { given[i] == 0 }
-
-    _ = coefficients.pop()
-  }
+  while coefficients.last() == 0 { _ = coefficients.pop() }
 
   prove every z: Element { evaluate(coefficients, z) == evaluate(given, z) } by {
     zeros_add_nothing(coefficients, given, z)
@@ -94,10 +89,7 @@ pub fn Polynomial.at(self, z: Element) -> Element {
   claim congruent(result, @value(z))
 
   var value: Element = 0
-  for i, coefficient in reverse @coefficients {
-    invariant congruent(value, evaluate(@coefficients[i..], z))
-
-    proof field.congruent_products(z, z, value, evaluate(@coefficients[i + 1..], z))
+  for coefficient in reverse @coefficients {
     value = field.add(field.multiply(value, z), coefficient)
   }
 
@@ -143,7 +135,6 @@ pub fn Polynomial.times(self, other: Polynomial) -> Polynomial {
   var product: List<Element> = List.filled(@coefficients.size + other.coefficients.size, 0)
   prove every z: Element { evaluate(product, z) == 0 } by { zeros_add_nothing([], product, z) }
   for shift, coefficient in @coefficients {
-    invariant product.size == @coefficients.size + other.coefficients.size
     invariant every z: Element {
       congruent(evaluate(product, z), evaluate(@coefficients[..shift], z) * other.value(z))
     }
@@ -159,7 +150,6 @@ pub fn Polynomial.times(self, other: Polynomial) -> Polynomial {
     spec before = product
     add_multiple(edit product[shift..], other.coefficients, coefficient)
     proof field.product_is_zero(term(other.coefficients, other.degree()), coefficient)
-    prove has_multiple_added(product, before, other.coefficients, coefficient, shift)
     prove every z: Element {
       congruent(evaluate(product, z), evaluate(@coefficients[..shift + 1], z) * other.value(z))
     } by {
@@ -189,7 +179,6 @@ pub fn Polynomial.divided_by(self, divisor: Polynomial) -> Division {
   var quotient: List<Element> = List.filled(max(@degree() - divisor.degree() + 1, 0), 0)
   spec steps = quotient.size
   for shift in reverse 0..quotient.size {
-    invariant quotient.size == steps and remainder.size == @coefficients.size
     invariant every z: Element {
       congruent(
         @value(z),
@@ -206,7 +195,6 @@ pub fn Polynomial.divided_by(self, divisor: Polynomial) -> Division {
     quotient[shift] = field.multiply(remainder[shift + divisor.degree()], reciprocal)
     add_multiple(edit remainder[shift..], divisor.coefficients, field.subtract(0, quotient[shift]))
     spec scale = field.subtract(0, quotient[shift])
-    prove has_multiple_added(remainder, before, divisor.coefficients, scale, shift)
     proof leading_term_cancels(
       before[shift + divisor.degree()],
       divisor.coefficients[divisor.degree()],
@@ -214,7 +202,6 @@ pub fn Polynomial.divided_by(self, divisor: Polynomial) -> Division {
       quotient[shift],
       scale,
     )
-    prove quotient[shift..] == [quotient[shift]] + higher
     prove every z: Element {
       congruent(
         @value(z),

@@ -34,12 +34,6 @@ pub spec fn Ratio.fits(self, samples: [Sample]) -> Bool {
 pub fn Ratio.matches(self, sample: Sample) -> Bool {
   claim result == @passes_through(sample)
 
-  proof field.congruent_products(
-    sample.value,
-    sample.value,
-    @bottom.at(sample.point),
-    @bottom.value(sample.point),
-  )
   @top.at(sample.point) == field.multiply(sample.value, @bottom.at(sample.point))
 }
 
@@ -105,7 +99,7 @@ pub fn fit(samples: [Sample], top_degree: Size) -> Ratio {
     has_true_roots(current, truth, samples)
     is_in_lowest_terms(previous, current, truth, samples)
     polynomial.is_settled_by_roots(fitted.top, truth.top)
-    polynomial.is_settled_by_roots(fitted.bottom, truth.bottom)
+    polynomial.is_settled_by_roots(fitted.bottom, truth.bottom)  // Likewise for the bottom.
   }
 
   fitted

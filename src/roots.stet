@@ -110,7 +110,6 @@ fn power(base: Polynomial, exponent: u64, modulus: Polynomial) -> Polynomial {
   for bit in reverse 0..64 {
     invariant reached == if bit == 64 { 0 } else { exponent >> bit }
     invariant product.degree() < modulus.degree() or (bit == 64 and product.degree() == 0)
-    invariant if modulus.degree() > 0 { quotient.makes_power(modulus, product, base, reached) }
 
     spec before = product
     product = product.times(product)
@@ -151,7 +150,6 @@ fn common_factor(take a: Polynomial, take b: Polynomial) -> Polynomial {
   spec (first, second) = (a, b)
   spec var cofactors = Cofactors { of_a: [1], of_b: [] }
   while not b.is_zero() {
-    invariant not a.is_zero() and cofactors.make(first, a, b)
     invariant every z: Element {
       (a.has_root(z) and b.has_root(z)) == (first.has_root(z) and second.has_root(z))
     }

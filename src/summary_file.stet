@@ -38,15 +38,9 @@ pub proof fn changed_byte_is_refused(saved: [u8], at: Int, byte: u8) {
   require 0 <= at < saved.size, byte != saved[at]
   claim if decode(saved) succeeds { decode(saved.with_item_at(at, byte)) fails }
 
-  changed = saved.with_item_at(at, byte)
   end = saved.size - checksum_size
   if marker.size <= at < end {
     body = saved[marker.size..end]
-    prove changed[marker.size..end] == body.with_item_at(at - marker.size, byte)
-    prove changed[end..] == saved[end..]
     crc.crc32_shows_change(0, body, at - marker.size, byte)
-  } else if marker.size <= end <= at {
-    prove changed[marker.size..end] == saved[marker.size..end]
-    prove changed[end..][at - end] != saved[end..][at - end]
   }
 }

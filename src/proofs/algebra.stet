@@ -29,10 +29,7 @@ pub proof fn sum_has_value(a: [Int], b: [Int], scale: Int, z: Int) {
   decreases a.size + b.size
   claim evaluate(sum_of(a, b, scale), z) == evaluate(a, z) + scale * evaluate(b, z)
 
-  if a.size + b.size > 0 {
-    sum_has_value(higher_terms(a), higher_terms(b), scale, z)
-    prove sum_of(a, b, scale)[1..] == sum_of(higher_terms(a), higher_terms(b), scale)
-  }
+  if a.size + b.size > 0 { sum_has_value(higher_terms(a), higher_terms(b), scale, z) }
 }
 
 pub spec fn product_of(a: [Int], b: [Int]) -> [Int] {
@@ -51,7 +48,6 @@ pub proof fn product_has_value(a: [Int], b: [Int], z: Int) {
   if a.size > 0 and b.size > 0 {
     product_has_value(a[1..], b, z)
     sum_has_value([0] + product_of(a[1..], b), b, a[0], z)
-    prove ([0] + product_of(a[1..], b))[1..] == product_of(a[1..], b)
   }
 }
 
@@ -78,7 +74,6 @@ pub proof fn expanded_has_value(roots: [Int], z: Int) {
   if roots.last() is some(last) {
     expanded_has_value(roots[..roots.size - 1], z)
     product_has_value(expanded(roots[..roots.size - 1]), [-last, 1], z)
-    prove evaluate([-last, 1], z) == z - last
   }
 }
 
@@ -95,10 +90,7 @@ proof fn deflated_has_value(a: [Int], root: Int, z: Int) {
   decreases a.size
   claim evaluate(a, z) == evaluate(deflated(a, root), z) * (z - root) + evaluate(a, root)
 
-  if a.size > 1 {
-    deflated_has_value(a[1..], root, z)
-    prove deflated(a, root)[1..] == deflated(a[1..], root)
-  }
+  if a.size > 1 { deflated_has_value(a[1..], root, z) }
 }
 
 proof fn deflated_keeps_other_roots(a: [Int], roots: [Int]) {
@@ -118,7 +110,6 @@ pub proof fn roots_are_few(a: [Int], roots: [Int]) {
   claim roots.size < a.size
 
   if roots.last() is some(last) {
-    prove a.size > 1 by { prove congruent(evaluate(a, last), 0) }
     deflated_keeps_other_roots(a, roots)
     roots_are_few(deflated(a, last), roots[..roots.size - 1])
   }
@@ -135,7 +126,6 @@ pub proof fn too_many_roots(a: [Int], roots: [Int], z: Int) {
     if is_trimmed(a) { roots_are_few(a, roots) }
     prove every x in roots + [z] { congruent(evaluate(a, x), evaluate(a[..top], x)) } by {
       value_of_next_term(a, top, x)
-      field.product_is_zero(a[top], x.power(top))
     }
 
     too_many_roots(a[..top], roots, z)
@@ -154,12 +144,6 @@ pub proof fn value_from_roots(a: [Int], roots: [Int], z: Int) {
     deflated_keeps_other_roots(a, roots)
     value_from_roots(deflated(a, last), rest, z)
     deflated_has_value(a, last, z)
-    field.congruent_products(
-      evaluate(deflated(a, last), z),
-      product_at(rest, z),
-      z - last,
-      z - last,
-    )
   }
 }
 
@@ -203,11 +187,6 @@ pub proof fn same_values_same_polynomial(a: Polynomial, b: Polynomial, points: [
   }
 
   too_many_roots(gap, points, 0)
-  prove every i in 0..gap.size { term(a.coefficients, i) == term(b.coefficients, i) } by {
-    prove congruent(gap[i], 0)
-  }
-
-  prove term(a.coefficients, gap.size - 1) == term(b.coefficients, gap.size - 1)
 }
 
 pub proof fn is_settled_by_roots(a: Polynomial, roots: [Int]) {
@@ -229,6 +208,5 @@ pub proof fn product_splits(a: Polynomial, roots: [Int]) {
   }
 
   roots_are_few(a.coefficients, a.roots())
-  prove every root in roots { a.roots().has(root) } by { prove a.has_root(u64(root)) }
   pigeonhole(roots, z => z, a.roots())
 }

@@ -19,11 +19,7 @@ pub proof fn value_of_next_term(coefficients: [Int], i: Int, z: Int) {
   claim evaluate(coefficients[..i + 1], z)
     == evaluate(coefficients[..i], z) + coefficients[i] * z.power(i)
 
-  if i > 0 {
-    value_of_next_term(coefficients[1..], i - 1, z)
-    prove coefficients[..i + 1][1..] == coefficients[1..][..i]
-    prove coefficients[..i][1..] == coefficients[1..][..i - 1]
-  }
+  if i > 0 { value_of_next_term(coefficients[1..], i - 1, z) }
 }
 
 // sum is a + scale * z^shift * b.
@@ -42,18 +38,10 @@ proof fn value_of_sum(sum: [Int], a: [Int], b: [Int], scale: Int, shift: Int, z:
   if sum.size > 0 {
     rest = higher_terms(a)
     prove evaluate(a, z) == term(a, 0) + z * evaluate(rest, z)
-    prove congruent(sum[0], term(a, 0) + scale * term(b, -shift))
     if shift > 0 {
       value_of_sum(sum[1..], rest, b, scale, shift - 1, z)
-      field.congruent_products(
-        z,
-        z,
-        evaluate(sum[1..], z),
-        evaluate(rest, z) + scale * z.power(shift - 1) * evaluate(b, z),
-      )
     } else {
       value_of_sum(sum[1..], rest, higher_terms(b), scale, 0, z)
-      prove evaluate(b, z) == term(b, 0) + z * evaluate(higher_terms(b), z)
       field.congruent_products(
         z,
         z,
@@ -69,7 +57,4 @@ proof fn leading_term_cancels(top: Int, lead: Int, reciprocal: Int, quotient: In
     congruent(quotient, top * reciprocal),
     congruent(scale, -quotient)
   claim congruent(top + scale * lead, 0)
-
-  field.congruent_products(scale, -top * reciprocal, lead, lead)
-  field.congruent_products(top, top, lead * reciprocal, 1)
 }

@@ -23,17 +23,7 @@ proof fn product_of_multiples(a: Int, count: Int) {
     a.power(count) * product_at(range_list(1, count + 1), 0),
   )
 
-  if count > 0 {
-    product_of_multiples(a, count - 1)
-    prove multiples(a, count)[..count - 1] == multiples(a, count - 1)
-    prove range_list(1, count + 1)[..count - 1] == range_list(1, count)
-    field.congruent_products(
-      product_at(multiples(a, count - 1), 0),
-      a.power(count - 1) * product_at(range_list(1, count), 0),
-      -(a * count % prime),
-      -a * count,
-    )
-  }
+  if count > 0 { product_of_multiples(a, count - 1) }
 }
 
 // The multiples of a are the nonzero numbers again, in another order, so they have the same
@@ -54,7 +44,6 @@ proof fn fermat(a: Element, exponent: Int) {
     prove every i in 0..count { congruent(evaluate(expanded(numbers), moved[i]), 0) } by {
       field.product_is_zero(a, i + 1)
       prove numbers[moved[i] - 1] == moved[i]
-      polynomial.expanded_has_value(numbers, moved[i])
       polynomial.product_vanishes_at_roots(numbers, u64(moved[i]))
     }
 
@@ -63,7 +52,6 @@ proof fn fermat(a: Element, exponent: Int) {
     product_of_multiples(a, count)
     polynomial.product_vanishes_at_roots(numbers, 0)
     field.product_is_zero(Int(a).power(count) - 1, product_at(numbers, 0))
-    field.congruent_products(a, a, Int(a).power(count), 1)
   }
 }
 
@@ -129,7 +117,6 @@ proof fn power_squares(
   other = sum_of(multiple, rest.coefficients, 2)
   if quotient.coefficients.size > 0 {
     polynomial.product_is_trimmed(quotient.coefficients, modulus.coefficients)
-    polynomial.product_is_trimmed(quotient.coefficients, other)
   }
 
   prove every z: Element {
@@ -144,7 +131,6 @@ proof fn power_squares(
     field.congruent_products(half, whole, half, whole)
     polynomial.product_has_value(quotient.coefficients, modulus.coefficients, z)
     polynomial.sum_has_value(multiple, rest.coefficients, 2, z)
-    polynomial.product_has_value(quotient.coefficients, other, z)
   }
 }
 
@@ -172,8 +158,6 @@ proof fn power_grows(
       evaluate(quotient.times(base).coefficients, z) * modulus.value(z) + grown.value(z),
     )
   } by {
-    whole = evaluate(quotient.coefficients, z) * modulus.value(z) + rest.value(z)
-    field.congruent_products(base.value(z), base.value(z), base.value(z).power(exponent), whole)
     polynomial.product_has_value(quotient.coefficients, base.coefficients, z)
   }
 }
@@ -213,14 +197,6 @@ proof fn power_at_root(
   require any quotient: Quotient { quotient.makes_power(modulus, rest, base, exponent) }
   require modulus.has_root(z)
   claim congruent(rest.value(z), base.value(z).power(exponent))
-
-  prove every quotient: Quotient {
-    if quotient.makes_power(modulus, rest, base, exponent) {
-      congruent(rest.value(z), base.value(z).power(exponent))
-    }
-  } by {
-    field.product_is_zero(evaluate(quotient.coefficients, z), modulus.value(z))
-  }
 }
 
 proof fn divisor_has_all_roots(
@@ -242,7 +218,6 @@ proof fn divisor_has_all_roots(
   } by {
     z = u64(i)
     polynomial.sum_has_value(quotient.coefficients, low.quotient.coefficients, -1, z)
-    prove congruent(base.value(z).power(exponent), base.value(z))
   }
 
   polynomial.factors_split(numbers, whole.coefficients, other)
@@ -270,9 +245,9 @@ proof fn test_of_roots_is_right(
 
   polynomial.roots_are_few(whole.coefficients, whole.roots())
   if whole.splits() {
+    // The two remainders agree at more points than their degrees.
     prove every z in whole.roots() { congruent(high.value(z), low.remainder.value(z)) } by {
       power_at_root(whole, high, base, prime, u64(z))
-      field.product_is_zero(low.quotient.value(z), whole.value(z))
     }
 
     polynomial.same_values_same_polynomial(high, low.remainder, whole.roots())

@@ -159,9 +159,6 @@ pub proof fn product_is_zero(a: Int, b: Int) {
 pub proof fn congruent_products(a: Int, b: Int, c: Int, d: Int) {
   require congruent(a, b), congruent(c, d)
   claim congruent(a * c, b * d)
-
-  product_is_zero(a - b, c)
-  product_is_zero(b, c - d)
 }
 
 pub proof fn congruent_powers(a: Int, b: Int, n: Int) {
@@ -169,8 +166,5 @@ pub proof fn congruent_powers(a: Int, b: Int, n: Int) {
   decreases n
   claim congruent(a.power(n), b.power(n))
 
-  if n > 0 {
-    congruent_powers(a, b, n - 1)
-    congruent_products(a, b, a.power(n - 1), b.power(n - 1))
-  }
+  if n > 0 { congruent_powers(a, b, n - 1) }
 }

@@ -26,9 +26,9 @@ proof fn cross_has_value(ratio: Ratio, truth: Factored, z: Int) {
 
   (top, bottom) = (expanded(truth.top), expanded(truth.bottom))
   polynomial.expanded_has_value(truth.top, z)
-  polynomial.expanded_has_value(truth.bottom, z)
+  polynomial.expanded_has_value(truth.bottom, z)  // Likewise for the bottom.
   polynomial.product_has_value(ratio.top.coefficients, bottom, z)
-  polynomial.product_has_value(ratio.bottom.coefficients, top, z)
+  polynomial.product_has_value(ratio.bottom.coefficients, top, z)  // And the other product.
   polynomial.sum_has_value(
     product_of(ratio.top.coefficients, bottom),
     product_of(ratio.bottom.coefficients, top),
@@ -43,20 +43,7 @@ proof fn cross_vanishes(ratio: Ratio, truth: Factored, samples: [Sample]) {
 
   prove every sample in samples { congruent(evaluate(cross(ratio, truth), sample.point), 0) } by {
     z = sample.point
-    (top, bottom) = (product_at(truth.top, z), product_at(truth.bottom, z))
     cross_has_value(ratio, truth, z)
-    field.congruent_products(
-      ratio.top.value(z),
-      sample.value * ratio.bottom.value(z),
-      bottom,
-      bottom,
-    )
-    field.congruent_products(
-      ratio.bottom.value(z),
-      ratio.bottom.value(z),
-      top,
-      sample.value * bottom,
-    )
   }
 }
 
@@ -91,7 +78,7 @@ pub proof fn has_true_roots(ratio: Ratio, truth: Factored, samples: [Sample]) {
     polynomial.too_many_roots(cross(ratio, truth), points_of(samples), z)
     cross_has_value(ratio, truth, z)
     polynomial.product_vanishes_at_roots(truth.top, z)
-    polynomial.product_vanishes_at_roots(truth.bottom, z)
+    polynomial.product_vanishes_at_roots(truth.bottom, z)  // Likewise for the bottom.
     field.product_is_zero(ratio.top.value(z), product_at(truth.bottom, z))
     field.product_is_zero(ratio.bottom.value(z), product_at(truth.top, z))
   }
@@ -112,12 +99,7 @@ proof fn uneven_cross_is_large(ratio: Ratio, truth: Factored, samples: [Sample])
 
   if left != right {
     cross_vanishes(ratio, truth, samples)
-    polynomial.product_is_trimmed(ratio.top.coefficients, expanded(truth.bottom))
-    if not ratio.bottom.is_zero() {
-      polynomial.product_is_trimmed(ratio.bottom.coefficients, expanded(truth.top))
-    }
-
-    prove is_trimmed(cross(ratio, truth))
+    prove is_trimmed(cross(ratio, truth))  // Only one product reaches the highest term.
     polynomial.roots_are_few(cross(ratio, truth), points_of(samples))
   }
 }

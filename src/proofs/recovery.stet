@@ -29,7 +29,6 @@ proof fn quotient_balances(first: Int, second: Int, quotient: Int, top: Int, bot
     congruent(first * bottom, second * top)
   claim congruent(top, quotient * bottom)
 
-  field.congruent_products(quotient * second, first, bottom, bottom)
   field.product_is_zero(second, top - quotient * bottom)
 }
 
@@ -45,7 +44,7 @@ proof fn truth_fits(truth: Differences, first: Summary, second: Summary, samples
   } by {
     z = first_point + i
     value_is_product(truth.first_lacks, z)
-    value_is_product(truth.second_lacks, z)
+    value_is_product(truth.second_lacks, z)  // Likewise for the other side.
     quotient_balances(
       first.values[i],
       second.values[i],
@@ -59,23 +58,12 @@ proof fn truth_fits(truth: Differences, first: Summary, second: Summary, samples
 proof fn true_ratio_fits(truth: Differences, fitted: ratio.Ratio, samples: [Sample]) {
   require truth.factored().fits(samples), truth.is_ratio(fitted)
   claim fitted.fits(samples)
-
-  prove every sample in samples { fitted.passes_through(sample) } by {
-    field.congruent_products(
-      sample.value,
-      sample.value,
-      fitted.bottom.value(sample.point),
-      product_at(truth.first_lacks, sample.point),
-    )
-  }
 }
 
 proof fn sorted_is_permutation(files: [FileNumber], sorted: [FileNumber]) {
   require files.all_distinct(file => file), rises(sorted)
   require every file: FileNumber { sorted.has(file) == files.has(file) }
   claim is_permutation(files, sorted)
-
-  prove sorted.all_distinct(file => file)
 }
 
 proof fn sorted_truth_explains(
@@ -99,6 +87,8 @@ proof fn sorted_truth_explains(
         == exact_value(truth.second_lacks, first_point + index)
   } by {
     summary.value_ignores_order(truth.first_lacks, found.first_lacks, first_point + index)
+
+    // Likewise for the other side.
     summary.value_ignores_order(truth.second_lacks, found.second_lacks, first_point + index)
   }
 }

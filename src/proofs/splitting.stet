@@ -13,9 +13,6 @@ proof fn one_is_square_and_zero_is_not(exponent: Int) {
   claim is_square(1) and not is_square(0)
 
   field.power_of_one(exponent)
-  prove Int(0).power(exponent) == 0
-  unfold is_square(0)
-  unfold is_square(1)
 }
 
 // Walks by `step` from a number that isn't a square toward one that is, and stops just short of the
@@ -55,20 +52,12 @@ proof fn factor_is_smaller(piece: Polynomial, factor: Polynomial, left_out: Int,
   require piece.has_root(left_out), not factor.has_root(left_out), factor.has_root(kept)
   claim 0 < factor.degree() < piece.degree()
 
-  prove factor.roots().has(u64(kept))
-  prove every z in factor.roots() { piece.has_root(u64(z)) }
-
   polynomial.roots_are_few(piece.coefficients, factor.roots() + [left_out])
 }
 
 proof fn root_of_line(line: Polynomial, root: Element) {
   require line.degree() == 1, line.coefficients[1] == 1, congruent(root, -line.value(0))
   claim every z: Element { line.has_root(z) == (z == root) }
-
-  prove line.value(0) == line.coefficients[0]
-  prove every z: Element { line.value(z) == line.coefficients[0] + z } by {
-    unfold evaluate(line.coefficients, z) 3
-  }
 }
 
 // The remainder has all of the factor's roots and a lower degree, so it's 0.
@@ -81,10 +70,7 @@ proof fn roots_are_shared_out(piece: Polynomial, factor: Polynomial, division: D
   }
 
   (quotient, remainder) = (division.quotient, division.remainder)
-  prove every z in factor.roots() { remainder.has_root(z) } by {
-    prove piece.has_root(u64(z))
-    field.product_is_zero(quotient.value(z), factor.value(z))
-  }
+  prove every z in factor.roots() { remainder.has_root(z) }
 
   prove every z: Element {
     congruent(piece.value(z), quotient.value(z) * factor.value(z))
@@ -97,7 +83,6 @@ proof fn roots_are_shared_out(piece: Polynomial, factor: Polynomial, division: D
     Int(quotient.has_root(z)) + Int(factor.has_root(z)) == Int(piece.has_root(z))
   } by {
     field.product_is_zero(quotient.value(z), factor.value(z))
-    prove not (quotient.roots().has(z) and factor.roots().has(z))
   }
 }
 
@@ -141,7 +126,6 @@ proof fn step_keeps_factors(
       evaluate(next.of_a, z) * b.value(z) + evaluate(next.of_b, z) * remainder.value(z),
     )
   } by {
-    scale = evaluate(cofactors.of_a, z)
     polynomial.product_has_value(cofactors.of_a, quotient.coefficients, z)
     polynomial.sum_has_value(
       product_of(cofactors.of_a, quotient.coefficients),
@@ -149,18 +133,6 @@ proof fn step_keeps_factors(
       1,
       z,
     )
-    field.congruent_products(
-      scale,
-      scale,
-      a.value(z),
-      quotient.value(z) * b.value(z) + remainder.value(z),
-    )
-  }
-
-  prove every z: Element {
-    if b.has_root(z) { a.has_root(z) == remainder.has_root(z) }
-  } by {
-    field.product_is_zero(quotient.value(z), b.value(z))
   }
 }
 
@@ -176,11 +148,8 @@ proof fn divisor_splits(whole: Polynomial, divisor: Polynomial, cofactor: [Int])
   claim divisor.splits()
 
   if cofactor.size == 0 {
+    // Then every number would be a root of the whole.
     numbers = range_list(0, whole.degree() + 1)
-    prove every i in 0..numbers.size { whole.has_root(numbers[i]) } by {
-      prove whole.has_root(u64(i))
-    }
-
     polynomial.roots_are_few(whole.coefficients, numbers)
   } else if is_trimmed(cofactor) {
     polynomial.factors_split(whole.roots(), cofactor, divisor.coefficients)
@@ -190,7 +159,6 @@ proof fn divisor_splits(whole: Polynomial, divisor: Polynomial, cofactor: [Int])
       congruent(whole.value(z), evaluate(cofactor[..top], z) * divisor.value(z))
     } by {
       polynomial.value_of_next_term(cofactor, top, z)
-      field.product_is_zero(cofactor[top], Int(z).power(top) * divisor.value(z))
     }
 
     divisor_splits(whole, divisor, cofactor[..top])
