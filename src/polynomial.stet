@@ -191,7 +191,6 @@ pub fn Polynomial.divided_by(self, divisor: Polynomial) -> Division {
     invariant if shift == steps { remainder == @coefficients } else { quotient[steps - 1] != 0 }
 
     spec before = remainder
-    spec higher = quotient[shift + 1..]
     quotient[shift] = field.multiply(remainder[shift + divisor.degree()], reciprocal)
     add_multiple(edit remainder[shift..], divisor.coefficients, field.subtract(0, quotient[shift]))
     spec scale = field.subtract(0, quotient[shift])
@@ -210,14 +209,7 @@ pub fn Polynomial.divided_by(self, divisor: Polynomial) -> Division {
       )
     } by {
       value_of_sum(remainder, before, divisor.coefficients, scale, shift, z)
-      prove evaluate(quotient[shift..], z) == quotient[shift] + z * evaluate(higher, z)
-      prove Int(z).power(shift + 1) == z * Int(z).power(shift)
-      field.congruent_products(
-        scale,
-        -Int(quotient[shift]),
-        Int(z).power(shift) * divisor.value(z),
-        Int(z).power(shift) * divisor.value(z),
-      )
+      value_of_lower_term(quotient, shift, z)
     }
   }
 

@@ -1,8 +1,8 @@
 // Fits a ratio of two polynomials to some values.
 import ./field { Element, Nonzero, congruent }
 import ./polynomial {
-  Polynomial, are_distinct_elements, evaluate, expanded, is_trimmed, product_at, product_of, sum_of,
-  vanishes_at,
+  Division, Polynomial, are_distinct_elements, evaluate, expanded, is_trimmed, product_at,
+  product_of, sum_of, vanishes_at,
 }
 
 part proofs/ratio
@@ -68,24 +68,7 @@ pub fn fit(samples: [Sample], top_degree: Size) -> Ratio {
 
     division = previous.top.divided_by(current.top)
     bottom = previous.bottom.minus(division.quotient.times(current.bottom))
-    prove every sample in samples {
-      Ratio { top: division.remainder, bottom }.passes_through(sample)
-    } by {
-      z = sample.point
-      field.congruent_products(
-        sample.value,
-        sample.value,
-        bottom.value(z),
-        previous.bottom.value(z) - division.quotient.value(z) * current.bottom.value(z),
-      )
-      field.congruent_products(
-        division.quotient.value(z),
-        division.quotient.value(z),
-        current.top.value(z),
-        sample.value * current.bottom.value(z),
-      )
-    }
-
+    proof step_still_fits(previous, current, division, bottom, samples)
     previous = replace(edit current, Ratio { top: division.remainder, bottom })
   }
 
@@ -123,7 +106,7 @@ fn interpolate(samples: [Sample]) -> (Polynomial, Polynomial) {
 
     invariant every i in 0..samples.size { through_zeros.has_root(samples[i].point) == (i < done) }
 
-    spec (values_before, zeros_before) = (through_values, through_zeros)
+    spec zeros_before = through_zeros
     error = field.subtract(sample.value, through_values.at(sample.point))
     scale = field.divide(error, through_zeros.at(sample.point))
     through_values = through_values.plus_multiple(through_zeros, scale)

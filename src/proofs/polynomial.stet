@@ -58,3 +58,9 @@ proof fn leading_term_cancels(top: Int, lead: Int, reciprocal: Int, quotient: In
     congruent(scale, -quotient)
   claim congruent(top + scale * lead, 0)
 }
+
+proof fn value_of_lower_term(coefficients: [Int], i: Int, z: Int) {
+  require 0 <= i < coefficients.size
+  claim z.power(i) * evaluate(coefficients[i..], z)
+    == z.power(i) * coefficients[i] + z.power(i + 1) * evaluate(coefficients[i + 1..], z)
+}

@@ -47,6 +47,39 @@ proof fn cross_vanishes(ratio: Ratio, truth: Factored, samples: [Sample]) {
   }
 }
 
+// A step subtracts the same multiple of the current ratio from both parts of the previous one.
+proof fn step_still_fits(
+  previous: Ratio,
+  current: Ratio,
+  division: Division,
+  bottom: Polynomial,
+  samples: [Sample],
+) {
+  require previous.fits(samples), current.fits(samples), division.is_of(previous.top, current.top)
+  require every z: Element {
+    congruent(
+      bottom.value(z),
+      previous.bottom.value(z) - division.quotient.value(z) * current.bottom.value(z),
+    )
+  }
+
+  claim Ratio { top: division.remainder, bottom }.fits(samples)
+
+  prove every sample in samples {
+    Ratio { top: division.remainder, bottom }.passes_through(sample)
+  } by {
+    (z, value) = (sample.point, sample.value)
+    scale = division.quotient.value(z)
+    field.congruent_products(
+      value,
+      value,
+      bottom.value(z),
+      previous.bottom.value(z) - scale * current.bottom.value(z),
+    )
+    field.congruent_products(scale, scale, current.top.value(z), value * current.bottom.value(z))
+  }
+}
+
 // No sample's value is 0, so a top of 0 would give the bottom a root at every point.
 proof fn top_is_nonzero(ratio: Ratio, samples: [Sample]) {
   require samples.all_distinct(sample => sample.point), ratio.fits(samples)
