@@ -4,6 +4,9 @@
 - **Can a summary refuse a wrong update?** It's too short to know which files it holds, so it can't
   tell that an added file was there already, or that a removed one never was. For now the
   maintainer answers for that, and README.md says so.
+- **Should a list say how long it is?** Rule 5 can only catch damage to a list that spoils a line.
+  One that's cut short, or has a changed digit, is still a valid list of other files. Catching that
+  needs a count or a checksum in the list, which the spec doesn't give it.
 - **How large can a file number be?** The spec doesn't say, but each has to be below the prime. For
   now it's any number from 0 to 2^63 - 1.
 
@@ -17,6 +20,7 @@
 5. A damaged list or summary is refused, and never read as some other set of files.
 6. A command that fails or is interrupted never leaves half a summary, and two updates at once
    are both kept.
+7. If I'm told that our lists differ by at least some number of files, they do.
 
 ## Other rules
 - A list may have blank lines, spaces around a number, CR LF endings and a byte-order mark. Any

@@ -56,32 +56,57 @@ capacity, so if many thousands of files differ, send the lists.
 A summary holds the number of files, and the product of `z - file` over them at capacity + 5 fixed
 points `z`, modulo the prime 2^64 - 2^32 + 1 (src/summary.stet). Dividing two summaries cancels the
 files that they share. `compare` (src/reconcile.stet) fits a ratio of polynomials to all but four of
-the quotients (src/ratio.stet), tests it on those four spare values, and factors its top and bottom
-(src/roots.stet). Their roots are the files that only one side has.
+the quotients (src/ratio.stet), tests it on all of them, including those four spare values, and
+factors its top and bottom (src/roots.stet). Their roots are the files that only one side has.
 
 ## What's proved, checked and tested
 
 **Proved**
-- A summary's values are the ones described above, whatever the order of the files. Repeated
-  numbers are dropped, and no others.
+- If two lists differ by no more than the capacity, then comparing their summaries gives an answer,
+  and it's exact: it has every missing file, on the side that lacks it, and no other file. They're
+  never called too short or inconsistent.
+- If they differ by 1 to 8 files more than the capacity, a longer summary is asked for.
+- When the comparison finds that two lists differ by at least N files, they do, and N is over the
+  capacity.
+- The comparison ends without a panic on any two summaries, even wrongly updated ones, as long as
+  memory lasts. The proof doesn't say how soon.
+- `compare` prints nothing of an answer until it has one. Unless the output fails, it then prints
+  all of it, each file beside the name of the summary that lacks it. It exits with 0 for an empty
+  answer, 1 for any other, and 3 just when the summaries are too short.
+- A list is read as exactly the numbers on its lines, each of them once. It's refused just when a
+  line is neither blank nor a file number, and the first such line is the one that's reported.
+- No list, `add` or `remove` passes the same number twice to a summary. A number that's added in
+  two separate commands isn't caught, as is said above.
+- A summary's values are the ones described above, whatever the order of the files.
 - Adding files that a summary doesn't hold, or removing ones that it does, gives the same summary
   as rebuilding it.
-- If two lists differ by no more than the capacity, then any answer that the comparison finds is
-  exact: it has every missing file, on the side that lacks it, and no other file.
-- A saved summary reads back unchanged.
+- A saved summary reads back unchanged, and with any one byte changed it's refused. No bytes can
+  make the reader of a list or of a summary panic.
 - The modulus is prime, and the arithmetic modulo it is right.
+
+The first three are about summaries that were made from the two lists, or rightly updated. The
+proofs take std's claims as given, including those of its checksum, its binary format and its
+parallel loops.
 
 **Checked on every comparison**
 - Giving each side the files that it's said to lack makes the summaries agree, in their counts and
   in every value that both have, including the spare ones. It's proved that the comparison returns
-  no answer that fails this check, and that nothing is listed until it has returned one.
+  no answer that fails this check, whatever the summaries hold.
 
 **Only tested**
-- That an answer is always found when the lists differ within the capacity. The fit and the
-  factoring aren't proved, but a fault in them couldn't get a wrong answer past the check.
-- That a longer summary is asked for when they differ by more. This rests on the spare values, so
-  it's overwhelmingly likely, and not certain.
-- The commands around the proved parts: reading lists and arguments, printing each file beside the
-  right summary's name, and refusing a damaged summary.
+- That a longer summary is asked for when the lists are more than 8 files over the capacity. This
+  rests on the spare values, so it's overwhelmingly likely, and not certain. A coincidence could
+  give a wrong answer there, or call the summaries inconsistent.
+- That other damage to a summary is refused, such as a cut, or a run of bytes that's overwritten,
+  inserted or dropped. This rests on a 32-bit checksum, so about one random change in four billion
+  would pass it.
+- The commands around the proved parts: reading arguments, opening the right files, having `add`
+  and `remove` make the right update, saving the summary that was worked out, the wording of each
+  line and message, and the capacity that's suggested. Generated runs of the commands are compared
+  with two plain lists.
 - That a crash or a failing disk leaves the old summary or the new one, and that updates at the
-  same time are all kept.
+  same time are all kept. The compiler checks that every write goes through std's `io.update`.
+
+**Not checked**
+- A list has no checksum. One that's cut short, or has a changed digit, is read as the numbers that
+  it now has.
