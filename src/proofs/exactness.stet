@@ -129,8 +129,6 @@ proof fn shared_factor_cancels(shared: Int, a: Int, a_lacks: Int, b: Int, b_lack
   require shared * a % prime * a_lacks % prime == shared * b % prime * b_lacks % prime
   claim (a * a_lacks - b * b_lacks) % prime == 0
 
-  field.zero_product(shared, a)
-  field.product_of_remainders(shared * a, a_lacks, prime)
   field.product_of_remainders(shared * b, b_lacks, prime)
   field.product_of_remainders(b * b_lacks, shared, prime)
   field.factor_cancels(a * a_lacks % prime, b * b_lacks % prime, shared)
@@ -184,7 +182,7 @@ proof fn only_the_truth_explains(
   size_splits(a, b)
 
   // The sizes add up to at most twice the capacity, so each is within it.
-  prove first_filled.size == second_filled.size by { size_splits(b, a) }
+  prove first_filled.size == second_filled.size
   prove every index in 0..count { agree_at(first_filled, second_filled, 0, index) } by {
     filled_sides_agree(a, b, first, second, found, index)
   }

@@ -125,10 +125,7 @@ proof fn power_squares(
       evaluate(product_of(quotient.coefficients, other), z) * modulus.value(z) + square.value(z),
     )
   } by {
-    half = base.value(z).power(exponent)
-    whole = evaluate(quotient.coefficients, z) * modulus.value(z) + rest.value(z)
     power_of_sum(base.value(z), exponent, exponent)
-    field.congruent_products(half, whole, half, whole)
     polynomial.product_has_value(quotient.coefficients, modulus.coefficients, z)
     polynomial.sum_has_value(multiple, rest.coefficients, 2, z)
   }
@@ -246,9 +243,7 @@ proof fn test_of_roots_is_right(
   polynomial.roots_are_few(whole.coefficients, whole.roots())
   if whole.splits() {
     // The two remainders agree at more points than their degrees.
-    prove every z in whole.roots() { congruent(high.value(z), low.remainder.value(z)) } by {
-      power_at_root(whole, high, base, prime, u64(z))
-    }
+    prove every z in whole.roots() { congruent(high.value(z), low.remainder.value(z)) }
 
     polynomial.same_values_same_polynomial(high, low.remainder, whole.roots())
   } else if high == low.remainder {

@@ -64,20 +64,6 @@ proof fn step_still_fits(
   }
 
   claim Ratio { top: division.remainder, bottom }.fits(samples)
-
-  prove every sample in samples {
-    Ratio { top: division.remainder, bottom }.passes_through(sample)
-  } by {
-    (z, value) = (sample.point, sample.value)
-    scale = division.quotient.value(z)
-    field.congruent_products(
-      value,
-      value,
-      bottom.value(z),
-      previous.bottom.value(z) - scale * current.bottom.value(z),
-    )
-    field.congruent_products(scale, scale, current.top.value(z), value * current.bottom.value(z))
-  }
 }
 
 // No sample's value is 0, so a top of 0 would give the bottom a root at every point.

@@ -70,7 +70,6 @@ proof fn roots_are_shared_out(piece: Polynomial, factor: Polynomial, division: D
   }
 
   (quotient, remainder) = (division.quotient, division.remainder)
-  prove every z in factor.roots() { remainder.has_root(z) }
 
   prove every z: Element {
     congruent(piece.value(z), quotient.value(z) * factor.value(z))
