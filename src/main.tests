@@ -1,7 +1,8 @@
 // These tests run the real main on a simulated machine.
+import tasks
 import server/scenarios {
   CommandResult, check_all_or_nothing, check_concurrent, read_file, read_file_bytes, run_command,
-  write_file,
+  start_command, write_file,
 }
 
 fn with_tool(scene: fn()) {
@@ -144,6 +145,21 @@ test "two commands at once act as if one ran after the other" (first: Use, secon
   with_tool(() => {
     expect_quiet("summarize a.txt -o a -c 2")
     check_concurrent(first.arguments, second.arguments)
+  })
+}
+
+test "a file that's added during a rebuild stays in the summary" with scenarios {
+  with_tool(() => {
+    expect_quiet("summarize a.txt -o a")
+    rebuild = start_command("summarize - -o a")
+    rebuild.type_text("1\n2\n3\n5\n")
+    _ = tasks.sleep(1s)
+    expect_quiet("add a 8")
+    rebuild.close_input()
+    expect rebuild.wait_for_exit(1s) is not none
+    expect_quiet("summarize b.txt -o b")
+    expect run_command("compare a b")
+      == CommandResult { exit_code: 1, stdout: "b lacks 1\nb lacks 5\n" }
   })
 }
 
