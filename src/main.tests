@@ -1,4 +1,5 @@
 // These tests run the real main on a simulated machine.
+import sim
 import tasks
 import server/scenarios {
   CommandResult, check_all_or_nothing, check_concurrent, read_file, read_file_bytes, run_command,
@@ -182,10 +183,20 @@ const few_files: List<Int> = [0, 1, 2, 10, 1_000_000, 1 << 32, 1 << 62, Int.max_
 
 data ModelMirror { name: Text, held: List<Int>, capacity: Int }
 
+// The list has every file twice.
+fn ModelMirror.list(self) -> Text { (@held + @held).map(file => "{file}\n").join("") }
+
 fn ModelMirror.rebuild(self) {
-  // The list has every file twice.
-  list = (@held + @held).map(file => "{file}\n").join("")
-  expect_quiet("summarize - -o {@name} -c {@capacity}", input: list)
+  expect_quiet("summarize - -o {@name} -c {@capacity}", input: @list())
+}
+
+// A file comes or goes, and the maintainer updates the list and then the summary.
+fn ModelMirror.toggle(edit self, slot: Slot) {
+  file = few_files[slot]
+  position = @held.find(file)
+  if position is some(at) { _ = @held.remove(at) } else { @held.push(file) }
+  write_file("{@name}.txt", @list())
+  expect_quiet("{if position is none { "add" } else { "remove" }} {@name} {file}")
 }
 
 fn ModelMirror.lacks(self, other: ModelMirror) -> List<Text> {
@@ -220,17 +231,7 @@ test "the commands agree with two plain lists" (steps: Steps) with scenarios {
 
     for step in steps {
       match step {
-        :toggle(side, slot) => {
-          edit mirror = mirrors[Int(side)]
-          file = few_files[slot]
-          if mirror.held.find(file) is some(at) {
-            _ = mirror.held.remove(at)
-            expect_quiet("remove {mirror.name} {file}")
-          } else {
-            mirror.held.push(file)
-            expect_quiet("add {mirror.name} {file}")
-          }
-        }
+        :toggle(side, slot) => mirrors[Int(side)].toggle(slot)
         :rebuild(side, capacity) => {
           mirrors[Int(side)].capacity = capacity
           mirrors[Int(side)].rebuild()
@@ -244,6 +245,40 @@ test "the commands agree with two plain lists" (steps: Steps) with scenarios {
       updated = read_file_bytes(mirror.name)
       mirror.rebuild()
       expect read_file_bytes(mirror.name) == updated
+    }
+  })
+}
+
+type Changes = List<Slot> where it.size <= 3
+
+// The rebuild is paused before each of its file operations in turn, while the mirror changes.
+test "however a rebuild and updates overlap, the summary ends up true to the list" (
+  changes: Changes,
+) with scenarios {
+  with_tool(() => {
+    for operation in 1..Int.max_value() {
+      var mirror = ModelMirror { name: "east", held: [1, 0], capacity: 3 }
+      write_file("east.txt", mirror.list())
+      mirror.rebuild()
+      (rebuild, changed) = sim.pause_at_file_operation(
+        operation,
+        2s,
+        () => run_command("summarize east.txt -o east -c 4"),
+        _ => {
+          var later = copy mirror
+          for slot in changes { later.toggle(slot) }
+          later
+        },
+      )
+
+      // It may give way to an update, but then it has to say so.
+      if changes.is_empty() or changed is none { expect rebuild == CommandResult {} }
+      mirror = changed else mirror
+      if rebuild.exit_code == 0 { mirror.capacity = 4 }
+      saved = read_file_bytes("east")
+      mirror.rebuild()
+      expect saved == read_file_bytes("east")
+      if changed is none { break }
     }
   })
 }
