@@ -18,8 +18,8 @@
 3. Updating my summary for a file that I added or removed gives the same summary as rebuilding it.
 4. My summary depends only on which files I hold, and not on the order of my list.
 5. A damaged list or summary is refused, and never read as some other set of files.
-6. A command that fails or is interrupted never leaves half a summary, and two updates at once
-   are both kept.
+6. A command that fails or is interrupted never leaves half a summary. Two updates at once are both
+   kept, and a rebuild never undoes one that was made while it ran.
 7. If I'm told that our lists differ by at least some number of files, they do.
 
 ## Other rules

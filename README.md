@@ -34,6 +34,9 @@ compared at the smaller. If that's too small, no file is listed:
     $ missing-files compare east.summary north.summary
     missing-files: a longer summary is needed, since the lists differ by at least 100 files. Make north.summary again with --capacity 100 or more
 
+If a summary changes while `summarize` is making it again, the list may have missed that change. So
+`summarize` leaves the summary as it is, exits with 2, and asks you to run it again.
+
 | Exit code | Meaning |
 |-|-|
 | 0 | It's done. For `compare`, the lists are the same |
@@ -105,7 +108,8 @@ parallel loops.
   line and message, and the capacity that's suggested. Generated runs of the commands are compared
   with two plain lists.
 - That a crash or a failing disk leaves the old summary or the new one, and that updates at the
-  same time are all kept. The compiler checks that every write goes through std's `io.update`.
+  same time are all kept, even during a rebuild. The compiler checks that every write goes through
+  std's `io.update`.
 
 **Not checked**
 - A list has no checksum. One that's cut short, or has a changed digit, is read as the numbers that

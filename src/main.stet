@@ -72,6 +72,8 @@ fn summarize(list: cli.FileOrDash, options: SummarizeOptions) {
     file_list.parse returned listed and capacity == options.capacity
   }
 
+  // An update from here on may be missing from the list, so saving over it could undo it.
+  out_at_start = io.stat(options.out.path())
   files = file_list.parse(io.reader_or_stdin(list.path()).read_all()) catch file_list.BadLine(bad) {
     name = list.file()?.text() else "standard input"
     fail Trouble {
@@ -86,9 +88,16 @@ fn summarize(list: cli.FileOrDash, options: SummarizeOptions) {
       fail Trouble { message: "{options.out.text()}: it isn't a summary, so it wasn't replaced" }
     }
 
+    if io.stat(options.out.path()) != out_at_start {
+      fail Trouble { message: "{options.out.text()}: {changed_message}" }
+    }
+
     encoded
   })
 }
+
+const changed_message = "it changed while the list was being summarized, so it wasn't replaced. "
+  + "Summarize the list again"
 
 fn compare(first_file: cli.File, second_file: cli.File) -> u8 {
   // Nothing is listed until the answer has passed its checks.

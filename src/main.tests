@@ -134,6 +134,9 @@ test "a summary that's missing, damaged or wrongly updated gives no answer" with
   })
 }
 
+const gave_way = "it changed while the list was being summarized, so it wasn't replaced. "
+  + "Summarize the list again"
+
 table Use | arguments: Str {
   rebuild | "summarize b.txt -o a -c 2"
   add     | "add a 9"
@@ -145,7 +148,7 @@ test "two commands at once act as if one ran after the other" (first: Use, secon
     with scenarios {
   with_tool(() => {
     expect_quiet("summarize a.txt -o a -c 2")
-    check_concurrent(first.arguments, second.arguments)
+    check_concurrent(first.arguments, second.arguments, busy: [gave_way])
   })
 }
 
@@ -157,7 +160,7 @@ test "a file that's added during a rebuild stays in the summary" with scenarios 
     _ = tasks.sleep(1s)
     expect_quiet("add a 8")
     rebuild.close_input()
-    expect rebuild.wait_for_exit(1s) is not none
+    expect rebuild.wait_for_exit(1s) == 2 and rebuild.stderr() == "missing-files: a: {gave_way}\n"
     expect_quiet("summarize b.txt -o b")
     expect run_command("compare a b")
       == CommandResult { exit_code: 1, stdout: "b lacks 1\nb lacks 5\n" }
@@ -255,6 +258,7 @@ type Changes = List<Slot> where it.size <= 3
 test "however a rebuild and updates overlap, the summary ends up true to the list" (
   changes: Changes,
 ) with scenarios {
+  set_time_limit(300s)
   with_tool(() => {
     for operation in 1..Int.max_value() {
       var mirror = ModelMirror { name: "east", held: [1, 0], capacity: 3 }
@@ -273,8 +277,14 @@ test "however a rebuild and updates overlap, the summary ends up true to the lis
 
       // It may give way to an update, but then it has to say so.
       if changes.is_empty() or changed is none { expect rebuild == CommandResult {} }
+      list_shrank = changed is some(later) and later.list().size < mirror.list().size
       mirror = changed else mirror
-      if rebuild.exit_code == 0 { mirror.capacity = 4 }
+      if rebuild == CommandResult {} {
+        mirror.capacity = 4
+      } else if not (list_shrank and rebuild == refused("east.txt: it's busy")) {
+        expect rebuild == refused("east: {gave_way}")
+      }
+
       saved = read_file_bytes("east")
       mirror.rebuild()
       expect saved == read_file_bytes("east")
