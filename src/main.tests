@@ -167,6 +167,35 @@ test "a file that's added during a rebuild stays in the summary" with scenarios 
   })
 }
 
+// `summarize` is paused before each of its file operations in turn, while the list is rewritten.
+fn expect_one_of_the_lists(earlier: Str, later: Str) {
+  expect_quiet("summarize - -o earlier -c 0", input: earlier)
+  expect_quiet("summarize - -o later -c 0", input: later)
+  for operation in 1..Int.max_value() {
+    write_file("a.txt", earlier)
+    write_file("a", "")
+    (outcome, rewritten) = sim.pause_at_file_operation(
+      operation,
+      2s,
+      () => run_command("summarize a.txt -o a -c 0"),
+      _ => write_file("a.txt", later),
+    )
+
+    saved = read_file_bytes("a")
+    if outcome == CommandResult {} {
+      expect saved == read_file_bytes("earlier") or saved == read_file_bytes("later")
+    } else {
+      expect rewritten is not none and outcome.exit_code == 2 and read_file("a") == ""
+    }
+
+    if rewritten is none { break }
+  }
+}
+
+test "a list that's rewritten while it's read isn't taken for a third list" with scenarios {
+  with_tool(() => expect_one_of_the_lists("1\n2\n", "10\n200\n"))
+}
+
 test "whatever fails, the summary is the old one or the new one" with scenarios {
   write = each(Use.rebuild, Use.add, Use.remove)
   with_tool(() => {
