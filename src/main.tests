@@ -196,6 +196,21 @@ test "a list that's rewritten while it's read isn't taken for a third list" with
   with_tool(() => expect_one_of_the_lists("1\n2\n", "10\n200\n"))
 }
 
+type ShortList = List<u16> where it.size <= 4
+
+test "whatever a list is rewritten to, only a list that was there is summarized" (
+  earlier: ShortList,
+  later: ShortList,
+) with scenarios {
+  set_time_limit(300s)
+  with_tool(
+    () => expect_one_of_the_lists(
+      earlier.map(file => "{file}\n").join(""),
+      later.map(file => "{file}\n").join(""),
+    )
+  )
+}
+
 test "whatever fails, the summary is the old one or the new one" with scenarios {
   write = each(Use.rebuild, Use.add, Use.remove)
   with_tool(() => {
