@@ -34,8 +34,8 @@ compared at the smaller. If that's too small, no file is listed:
     $ missing-files compare east.summary north.summary
     missing-files: a longer summary is needed, since the lists differ by at least 100 files. Make north.summary again with --capacity 100 or more
 
-If a summary changes while `summarize` is making it again, the list may have missed that change. So
-`summarize` leaves the summary as it is, exits with 2, and asks you to run it again.
+If the list's file or the summary changes while `summarize` is running, what it read may be mixed or
+out of date. So it saves nothing and exits with 2, and you can run it again.
 
 | Exit code | Meaning |
 |-|-|

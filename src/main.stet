@@ -74,8 +74,9 @@ fn summarize(list: cli.FileOrDash, options: SummarizeOptions) {
 
   // An update from here on may be missing from the list, so saving over it could undo it.
   out_at_start = io.stat(options.out.path())
+  list_at_start = stat_of_list(list)
+  name = list.file()?.text() else "standard input"
   files = file_list.parse(io.reader_or_stdin(list.path()).read_all()) catch file_list.BadLine(bad) {
-    name = list.file()?.text() else "standard input"
     fail Trouble {
       message: "{name}: line {bad.line_number}: expected a file number from 0 to {Int.max_value()}",
     }
@@ -88,16 +89,27 @@ fn summarize(list: cli.FileOrDash, options: SummarizeOptions) {
       fail Trouble { message: "{options.out.text()}: it isn't a summary, so it wasn't replaced" }
     }
 
-    if io.stat(options.out.path()) != out_at_start {
-      fail Trouble { message: "{options.out.text()}: {changed_message}" }
-    }
+    if io.stat(options.out.path()) != out_at_start { fail changed_meanwhile(options.out.text()) }
+
+    // What was read may be part of one list and part of another. Checking this late gives a slow
+    // writer the most time to show itself.
+    if stat_of_list(list) != list_at_start { fail changed_meanwhile(name) }
 
     encoded
   })
 }
 
-const changed_message = "it changed while the list was being summarized, so it wasn't replaced. "
-  + "Summarize the list again"
+// This is none for standard input or a pipe, which are meant to be written while they're read.
+fn stat_of_list(list: cli.FileOrDash) -> io.Stat? {
+  stat = try io.stat(try list.path())
+  if stat.kind is :file { stat } else { none }
+}
+
+fn changed_meanwhile(name: Str) -> Trouble {
+  Trouble {
+    message: "{name}: it changed while summarize was running, so nothing was saved. Try again",
+  }
+}
 
 fn compare(first_file: cli.File, second_file: cli.File) -> u8 {
   // Nothing is listed until the answer has passed its checks.

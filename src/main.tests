@@ -134,8 +134,7 @@ test "a summary that's missing, damaged or wrongly updated gives no answer" with
   })
 }
 
-const gave_way = "it changed while the list was being summarized, so it wasn't replaced. "
-  + "Summarize the list again"
+const gave_way = "it changed while summarize was running, so nothing was saved. Try again"
 
 table Use | arguments: Str {
   rebuild | "summarize b.txt -o a -c 2"
@@ -185,7 +184,9 @@ fn expect_one_of_the_lists(earlier: Str, later: Str) {
     if outcome == CommandResult {} {
       expect saved == read_file_bytes("earlier") or saved == read_file_bytes("later")
     } else {
-      expect rewritten is not none and outcome.exit_code == 2 and read_file("a") == ""
+      expect rewritten is not none and read_file("a") == ""
+      expect outcome == refused("a.txt: {gave_way}")
+        or (later.size < earlier.size and outcome == refused("a.txt: it's busy"))
     }
 
     if rewritten is none { break }
@@ -326,7 +327,7 @@ test "however a rebuild and updates overlap, the summary ends up true to the lis
       if rebuild == CommandResult {} {
         mirror.capacity = 4
       } else if not (list_shrank and rebuild == refused("east.txt: it's busy")) {
-        expect rebuild == refused("east: {gave_way}")
+        expect rebuild == refused("east: {gave_way}") or rebuild == refused("east.txt: {gave_way}")
       }
 
       saved = read_file_bytes("east")

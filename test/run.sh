@@ -28,6 +28,13 @@ seq 2 1000 | "$PROGRAM" summarize - -o b.summary
 cat b.summary | expect_exit 1 "$PROGRAM" compare a.summary /dev/stdin
 expect_text out '/dev/stdin lacks 1'
 
+# So can a list, though a named pipe changes as it's written.
+mkfifo list.pipe
+{ seq 2 500; sleep 0.1; seq 501 1000; } > list.pipe &
+expect_exit 0 "$PROGRAM" summarize list.pipe -o piped.summary
+wait
+cmp b.summary piped.summary
+
 # An answer that couldn't be written isn't reported as a plain difference.
 if [ -w /dev/full ]; then
   expect_exit 2 sh -c '"$PROGRAM" compare a.summary b.summary > /dev/full'
