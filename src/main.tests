@@ -55,6 +55,17 @@ test "a list is never overwritten" with scenarios {
   })
 }
 
+fn expect_kept(contents: [u8]) {
+  write_file("other", contents)
+  expect run_command("summarize a.txt -o other")
+    == refused("other: it isn't a summary, so it wasn't replaced")
+  expect read_file_bytes("other") is some(kept) and kept == contents
+}
+
+test "notes that begin with a summary's marker aren't overwritten" with scenarios {
+  with_tool(() => expect_kept("MFSS mirror: contacts and sync times\n"))
+}
+
 test "an updated summary is the rebuilt one, byte for byte" with scenarios {
   with_tool(() => {
     expect_quiet("summarize a.txt -o updated")
