@@ -66,6 +66,30 @@ test "notes that begin with a summary's marker aren't overwritten" with scenario
   with_tool(() => expect_kept("MFSS mirror: contacts and sync times\n"))
 }
 
+fn summary_of_b() -> List<u8> {
+  expect_quiet("summarize b.txt -o b")
+  read_file_bytes("b") else panic("it was just saved")
+}
+
+test "no text is overwritten, however much it begins like a summary" (shared: u8, rest: Text)
+    with scenarios {
+  with_tool(() => {
+    beginning = summary_of_b()[..Int(shared) % 16].utf8_lossy()
+    expect_kept("{beginning}{rest}\n")
+  })
+}
+
+// Refusing everything would pass the tests above. Summarizing again is how damage is mended.
+test "a summary that's damaged after its first bytes is replaced" (position: u16, rest: List<u8>)
+    with scenarios {
+  with_tool(() => {
+    whole = summary_of_b()
+    write_file("damaged", concat([whole[..Int(position).clamp(9, whole.size)], rest]))
+    expect_quiet("summarize b.txt -o damaged")
+    expect read_file_bytes("damaged") == whole
+  })
+}
+
 test "an updated summary is the rebuilt one, byte for byte" with scenarios {
   with_tool(() => {
     expect_quiet("summarize a.txt -o updated")
