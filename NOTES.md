@@ -30,5 +30,6 @@
 - When both summaries are too short, `compare` suggests doubling the capacity that's known to be too
   small. When only one is, it suggests the other's capacity.
 - A capacity of 0 only tests whether two lists are the same. Only memory limits a large one.
-- `summarize` replaces a summary or an empty file, and refuses to overwrite anything else.
+- `summarize` replaces a summary or an empty file, and refuses to overwrite anything else. A damaged
+  summary counts as one as long as its first nine bytes are whole.
 - `remove` refuses to take away more files than the summary counts.

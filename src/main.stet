@@ -85,7 +85,9 @@ fn summarize(list: cli.FileOrDash, options: SummarizeOptions) {
   encoded = summary_file.encode(summary.summarize(files, options.capacity))
   io.update(options.out.path(), existing => {
     // A slip such as naming the list as the output mustn't destroy it.
-    if existing is some(saved) and not saved.is_empty() and not summary_file.has_marker(saved) {
+    if existing is some(saved)
+        and not saved.is_empty()
+        and not summary_file.begins_as_summary(saved) {
       fail Trouble { message: "{options.out.text()}: it isn't a summary, so it wasn't replaced" }
     }
 

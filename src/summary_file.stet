@@ -5,6 +5,7 @@ import crc
 import ./summary { Summary }
 
 const marker = "MFSS"
+const record_header: [u8; 5] = [0x82, 0x7c, 0x78, 0x29, 0xed]  // Two fields, and their names.
 const checksum_size = 4
 
 pub table Unreadable | message: Str {
@@ -17,12 +18,16 @@ pub fn encode(summary: Summary) -> List<u8> {
   concat([marker, body, crc.crc32(0, body).le_bytes()])
 }
 
-pub fn has_marker(saved: [u8]) -> Bool { saved.starts_with(marker) }
+// Whether this is a summary, though perhaps a damaged one. Any text could begin with the marker, so
+// it needs the header of a Summary's record too, which isn't valid UTF-8.
+pub fn begins_as_summary(saved: [u8]) -> Bool {
+  saved.strip_prefix(marker) is some(body) and body.starts_with(record_header)
+}
 
 pub fn decode(saved: [u8]) -> Summary {
   claim never panics
 
-  if not has_marker(saved) { fail Unreadable.not_a_summary }
+  if not saved.starts_with(marker) { fail Unreadable.not_a_summary }
   end = saved.size - checksum_size
   body = saved.slice(marker.size, end) else fail Unreadable.damaged
   if saved[end..] != crc.crc32(0, body).le_bytes() { fail Unreadable.damaged }

@@ -4,6 +4,7 @@ import ./summary { FileNumber, summarize }
 test "a summary reads back" (files: List<FileNumber>, capacity: u8) {
   made = summarize(files, capacity)
   expect decode(encode(made)) == made
+  expect begins_as_summary(encode(made))
 }
 
 // The other mirror may run another release, so these bytes have to stay readable.
