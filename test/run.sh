@@ -35,9 +35,10 @@ expect_exit 0 "$PROGRAM" summarize list.pipe -o piped.summary
 wait
 cmp b.summary piped.summary
 
-# An answer that couldn't be written isn't reported as a plain difference.
+# Output that couldn't be written is trouble, and not a plain difference or a crash.
 if [ -w /dev/full ]; then
   expect_exit 2 sh -c '"$PROGRAM" compare a.summary b.summary > /dev/full'
+  expect_exit 2 sh -c '"$PROGRAM" info a.summary > /dev/full'
 fi
 
 expect_exit 2 "$PROGRAM" info missing
