@@ -192,7 +192,7 @@ fn update(file: cli.File, change: pure fn(Summary) -> Summary fails summary.Upda
 
 fn show_info(file: cli.File) {
   shown = load(file)
-  Console.print("files: {shown.file_count}\ncapacity: {shown.capacity()}")
+  io.write_stdout("files: {shown.file_count}\ncapacity: {shown.capacity()}\n")
 }
 
 fn load(file: cli.File) -> Summary { decode(file.text(), io.reader(file.path()).read_all()) }
