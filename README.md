@@ -43,6 +43,7 @@ out of date. So it saves nothing and exits with 2, and you can run it again.
 | 1 | The lists differ, and the differences were printed |
 | 2 | An argument, a list or a summary is bad, or a file couldn't be read or written |
 | 3 | A longer summary is needed |
+| 102 | Memory ran out, as it does for a huge capacity |
 
 **Only `add` a file that the summary doesn't hold, and only `remove` one that it does.** A summary
 is too short to tell. After such a slip, `compare` may list that file wrongly or call the summaries
@@ -73,9 +74,10 @@ factors its top and bottom (src/roots.stet). Their roots are the files that only
   capacity.
 - The comparison ends without a panic on any two summaries, even wrongly updated ones, as long as
   memory lasts. The proof doesn't say how soon.
-- `compare` prints nothing of an answer until it has one. Unless the output fails, it then prints
-  all of it, each file beside the name of the summary that lacks it. It exits with 0 for an empty
-  answer, 1 for any other, and 3 just when the summaries are too short.
+- `compare` prints nothing of an answer until it has one. Each side's missing files are then sent to
+  be printed under that side's name. It chooses exit code 0 for an empty answer, 1 for any other,
+  and 3 just when the summaries are too short. Making a line for each file, and exiting with the
+  code that was chosen, are only tested.
 - A list is read as exactly the numbers on its lines, each of them once. It's refused just when a
   line is neither blank nor a file number, and the first such line is the one that's reported.
 - No list, `add` or `remove` passes the same number twice to a summary. A number that's added in
@@ -110,6 +112,7 @@ parallel loops.
 - That a crash or a failing disk leaves the old summary or the new one, and that updates at the
   same time are all kept, even during a rebuild. The compiler checks that every write goes through
   std's `io.update`.
+- That `summarize` doesn't overwrite other files, and notices a list that changes while it runs.
 
 **Not checked**
 - A list has no checksum. One that's cut short, or has a changed digit, is read as the numbers that
