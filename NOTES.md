@@ -1,12 +1,23 @@
 # Notes
 
 ## Open questions
-- **Can a summary refuse a wrong update?** It's too short to know which files it holds, so it can't
-  tell that an added file was there already, or that a removed one never was. For now the
-  maintainer answers for that, and README.md says so.
-- **Should a list say how long it is?** Rule 5 can only catch damage to a list that spoils a line.
-  One that's cut short, or has a changed digit, is still a valid list of other files. Catching that
-  needs a count or a checksum in the list, which the spec doesn't give it.
+- **Should a list have to show that it's whole?** Rule 5 holds only for damage that spoils a line.
+  `1, 2, 123` cut to `1, 2, 12` is read as holding file 12, so the mirror isn't told that it lacks
+  that one. And if the command that's piped to `summarize` fails at once, a good summary is replaced
+  by an empty one. Requiring a final newline would catch most cuts, but would refuse some lists that
+  are accepted now. Catching all of them needs a count or a checksum, which the spec doesn't give.
+- **Should `add` and `remove` check the list?** A summary is too short to know which files it holds.
+  After removing a file that neither mirror has, `compare` says that this mirror lacks it. After
+  adding one that both have, it says that the other does. For now the maintainer answers for that,
+  and README.md says so. Checking would mean reading the list on every update.
+- **Can outsiders choose file numbers?** The points are fixed and public, so numbers can be worked
+  out that break rule 2. At capacity 0, files 1 to 6 compare as the same as 1996779633895691080,
+  3459593527460993536, 3804730872653651138, 5924058137096402526, 8794307992028027011 and
+  9101561003319067399, which took seconds to find. For now only accidents are guarded against.
+  Points from a secret that the mirrors share would stop it, but would change the format.
+- **When should `compare` advise sending the lists?** It always suggests a capacity. For an empty
+  mirror and one of a million files that's 1999998, where the summary would be larger than the list
+  and comparing would take days.
 - **How large can a file number be?** The spec doesn't say, but each has to be below the prime. For
   now it's any number from 0 to 2^63 - 1.
 

@@ -101,7 +101,8 @@ parallel loops.
 **Only tested**
 - That a longer summary is asked for when the lists are more than 8 files over the capacity. This
   rests on the spare values, so it's overwhelmingly likely, and not certain. A coincidence could
-  give a wrong answer there, or call the summaries inconsistent.
+  give a wrong answer there, or call the summaries inconsistent, and someone who chooses the file
+  numbers can arrange one.
 - That other damage to a summary is refused, such as a cut, or a run of bytes that's overwritten,
   inserted or dropped. This rests on a 32-bit checksum, so about one random change in four billion
   would pass it.
@@ -116,4 +117,4 @@ parallel loops.
 
 **Not checked**
 - A list has no checksum. One that's cut short, or has a changed digit, is read as the numbers that
-  it now has.
+  it now has. So is one whose writer has died or stalled, even if that leaves it empty.
