@@ -35,7 +35,8 @@ compared at the smaller. If that's too small, no file is listed:
     missing-files: a longer summary is needed, since the lists differ by at least 100 files. Make north.summary again with --capacity 100 or more
 
 If the list's file or the summary changes while `summarize` is running, what it read may be mixed or
-out of date. So it saves nothing and exits with 2, and you can run it again.
+out of date. So it saves nothing and exits with 2, and you can run it again. A list on standard
+input is taken as it comes.
 
 | Exit code | Meaning |
 |-|-|
