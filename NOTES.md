@@ -6,20 +6,9 @@
   that one. And if the command that's piped to `summarize` fails at once, a good summary is replaced
   by an empty one. Requiring a final newline would catch most cuts, but would refuse some lists that
   are accepted now. Catching all of them needs a count or a checksum, which the spec doesn't give.
-- **Should `add` and `remove` check the list?** A summary is too short to know which files it holds.
-  After removing a file that neither mirror has, `compare` says that this mirror lacks it. After
-  adding one that both have, it says that the other does. For now the maintainer answers for that,
-  and README.md says so. Checking would mean reading the list on every update.
-- **Can outsiders choose file numbers?** The points are fixed and public, so numbers can be worked
-  out that break rule 2. At capacity 0, files 1 to 6 compare as the same as 1996779633895691080,
-  3459593527460993536, 3804730872653651138, 5924058137096402526, 8794307992028027011 and
-  9101561003319067399, which took seconds to find. For now only accidents are guarded against.
-  Points from a secret that the mirrors share would stop it, but would change the format.
 - **When should `compare` advise sending the lists?** It always suggests a capacity. For an empty
   mirror and one of a million files that's 1999998, where the summary would be larger than the list
   and comparing would take days.
-- **How large can a file number be?** The spec doesn't say, but each has to be below the prime. For
-  now it's any number from 0 to 2^63 - 1.
 
 ## Rules that must always hold
 1. If our lists differ by no more files than the summaries' capacity, I'm told exactly which files
@@ -33,6 +22,8 @@
    kept, and a rebuild never undoes one that was made while it ran.
 7. If I'm told that our lists differ by at least some number of files, they do.
 
+These guard against accidents, and not against file numbers that are chosen to deceive.
+
 ## Other rules
 - A list may have blank lines, spaces around a number, CR LF endings and a byte-order mark. Any
   other line that isn't one decimal number is refused, with its line number.
@@ -43,4 +34,5 @@
 - A capacity of 0 only tests whether two lists are the same. Only memory limits a large one.
 - `summarize` replaces a summary or an empty file, and refuses to overwrite anything else. A damaged
   summary counts as one as long as its first nine bytes are whole.
-- `remove` refuses to take away more files than the summary counts.
+- `add` and `remove` don't read the list. `remove` refuses to take away more files than the summary
+  counts.
