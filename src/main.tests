@@ -47,6 +47,21 @@ test "bad input is refused, and nothing is saved" with scenarios {
   })
 }
 
+fn cut_short(name: Str, line_number: Int) -> CommandResult {
+  refused("{name}: line {line_number}: the list may be cut short. It needs a final line ending")
+}
+
+test "a list that's cut in its last number isn't read as another file" with scenarios {
+  with_tool(() => {
+    write_file("east.txt", "1\n2\n123\n")
+    write_file("cut.txt", "1\n2\n12")
+    expect_quiet("summarize east.txt -o east")
+    before = read_file_bytes("east")
+    expect run_command("summarize cut.txt -o east") == cut_short("cut.txt", 3)
+    expect read_file_bytes("east") == before
+  })
+}
+
 test "a list is never overwritten" with scenarios {
   with_tool(() => {
     expect run_command("summarize a.txt -o a.txt")
