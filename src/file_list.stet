@@ -47,6 +47,14 @@ pub fn parse(text: [u8]) -> List<FileNumber> {
   without_repeats(files)
 }
 
+// Wherever a list is cut, what's left is refused or has only files of the whole list.
+pub proof fn cut_invents_no_file(text: [u8], end: Int, file: FileNumber) {
+  require 0 <= end <= text.size
+  claim if parse(text[..end]) returns files and files.has(file) {
+    lines_of(text).any(line => names(line, file))
+  }
+}
+
 // A file that was counted twice would look like a difference from a mirror that has it once.
 pub fn without_repeats(take files: List<FileNumber>) -> List<FileNumber> {
   claim result.all_distinct(file => file)

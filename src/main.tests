@@ -62,6 +62,49 @@ test "a list that's cut in its last number isn't read as another file" with scen
   })
 }
 
+type ShortList = List<u16> where it.size <= 4
+
+table LineEnding | text: Str {
+  plain          | "\n"
+  windows        | "\r\n"
+  padded         | " \n\t\n"
+}
+
+test "wherever a list is cut, only its whole lines can be summarized" (
+  files: ShortList,
+  ending: LineEnding,
+  has_mark: Bool,
+  is_piped: Bool,
+) with scenarios {
+  set_time_limit(300s)
+  mark = if has_mark { "\u{feff}" } else { "" }
+  whole = concat([mark, files.map(file => "{file}{ending.text}").join("")])
+  with_tool(() => {
+    expect_quiet("summarize a.txt -o old -c 0")
+    for end in 1..=whole.size {
+      if end == mark.size { continue }  // That's an empty list.
+      left = whole[..end]
+      before = read_file_bytes("old")
+      write_file("cut.txt", left)
+      outcome = if is_piped {
+        run_command("summarize - -o old -c 0", input: left)
+      } else {
+        run_command("summarize cut.txt -o old -c 0")
+      }
+
+      whole_lines = left.count(byte => byte == '\n')
+      if left.last() == '\n' {
+        listed = files[..whole_lines.ceil_div(ending.text.count("\n"))]
+        expect_quiet("summarize - -o plain -c 0", input: listed.map(file => "{file}\n").join(""))
+        expect outcome == CommandResult {} and read_file_bytes("old") == read_file_bytes("plain")
+      } else {
+        name = if is_piped { "standard input" } else { "cut.txt" }
+        expect outcome == cut_short(name, whole_lines + 1) and read_file_bytes("old") == before
+      }
+    }
+  })
+}
+
 test "a list is never overwritten" with scenarios {
   with_tool(() => {
     expect run_command("summarize a.txt -o a.txt")
@@ -246,8 +289,6 @@ fn expect_one_of_the_lists(earlier: Str, later: Str) {
 test "a list that's rewritten while it's read isn't taken for a third list" with scenarios {
   with_tool(() => expect_one_of_the_lists("1\n2\n", "10\n200\n"))
 }
-
-type ShortList = List<u16> where it.size <= 4
 
 test "whatever a list is rewritten to, only a list that was there is summarized" (
   earlier: ShortList,
