@@ -1,11 +1,6 @@
 # Notes
 
 ## Open questions
-- **Should a list have to show that it's whole?** Rule 5 holds only for damage that spoils a line.
-  `1, 2, 123` cut to `1, 2, 12` is read as holding file 12, so the mirror isn't told that it lacks
-  that one. And if the command that's piped to `summarize` fails at once, a good summary is replaced
-  by an empty one. Requiring a final newline would catch most cuts, but would refuse some lists that
-  are accepted now. Catching all of them needs a count or a checksum, which the spec doesn't give.
 - **When should `compare` advise sending the lists?** It always suggests a capacity. For an empty
   mirror and one of a million files that's 1999998, where the summary would be larger than the list
   and comparing would take days.
@@ -17,7 +12,8 @@
    short, I'm asked for longer ones, and no file is listed.
 3. Updating my summary for a file that I added or removed gives the same summary as rebuilding it.
 4. My summary depends only on which files I hold, and not on the order of my list.
-5. A damaged list or summary is refused, and never read as some other set of files.
+5. A damaged summary is refused. So is a list that has a bad line, or that stops partway through a
+   line, wherever it was cut.
 6. A command that fails or is interrupted never leaves half a summary. Two updates at once are both
    kept, and a rebuild never undoes one that was made while it ran.
 7. If I'm told that our lists differ by at least some number of files, they do.

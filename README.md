@@ -6,7 +6,8 @@ files that can recover 100 differences is 860 bytes.
 ## Using it
 
 Build it with `stet build -o tmp/missing-files`, and put that on your PATH. A list has one file
-number on each line, from 0 to 2^63 - 1, in any order.
+number on each line, from 0 to 2^63 - 1, in any order. Unless it's empty, it has to end with a line
+feed, or it's refused as one that may be cut short.
 
     $ seq 1 1000000 > east.txt
     $ seq 3 1000001 > west.txt
@@ -80,7 +81,9 @@ factors its top and bottom (src/roots.stet). Their roots are the files that only
   and 3 just when the summaries are too short. Making a line for each file, and exiting with the
   code that was chosen, are only tested.
 - A list is read as exactly the numbers on its lines, each of them once. It's refused just when a
-  line is neither blank nor a file number, and the first such line is the one that's reported.
+  line is neither blank nor a file number, or has no line feed after it, and the first such line is
+  the one that's reported. `summarize` then writes nothing.
+- Wherever a list is cut, what's left is refused, or has only files of the whole list.
 - No list, `add` or `remove` passes the same number twice to a summary. A number that's added in
   two separate commands isn't caught, as is said above.
 - A summary's values are the ones described above, whatever the order of the files.
@@ -117,5 +120,5 @@ parallel loops.
 - That `summarize` doesn't overwrite other files, and notices a list that changes while it runs.
 
 **Not checked**
-- A list has no checksum. One that's cut short, or has a changed digit, is read as the numbers that
-  it now has. So is one whose writer has died or stalled, even if that leaves it empty.
+- A list has no count or checksum. One that's cut just after a line feed, or has a changed digit, is
+  read as the numbers that it now has. So is one whose writer died or stalled between two lines.

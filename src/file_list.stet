@@ -2,6 +2,7 @@
 import ./summary { FileNumber }
 
 pub data BadLine { line_number: Int }
+pub data CutShort { line_number: Int }
 
 spec fn lines_of(text: [u8]) -> List<List<u8>> {
   (text.strip_prefix("\u{feff}") else text).parts('\n')
@@ -16,7 +17,10 @@ spec fn is_readable(line: [u8]) -> Bool {
 // Returns the numbers in rising order, each of them once. Blank lines are skipped.
 pub fn parse(text: [u8]) -> List<FileNumber> {
   spec lines = lines_of(text)
-  claim succeeds == every line in lines { is_readable(line) }
+  spec ended = lines[..lines.size - 1]  // Each of these has a line feed after it.
+  spec unended = lines[lines.size - 1]
+  claim succeeds == (unended.is_empty() and every line in ended { is_readable(line) })
+  claim if succeeds { text.is_empty() or text == "\u{feff}" or text.last() == '\n' }
   claim if succeeds { result.all_distinct(file => file) }
   claim if succeeds {
     every file: FileNumber { result.has(file) == lines.any(line => names(line, file)) }
@@ -24,21 +28,28 @@ pub fn parse(text: [u8]) -> List<FileNumber> {
 
   // A refusal names the first bad line.
   claim if fails BadLine(bad) {
-    1 <= bad.line_number <= lines.size
+    1 <= bad.line_number <= ended.size
       and not is_readable(lines[bad.line_number - 1])
       and every i in 0..bad.line_number - 1 { is_readable(lines[i]) }
   }
 
+  claim if fails CutShort(cut) {
+    cut.line_number == lines.size and every line in ended { is_readable(line) }
+  }
+
   claim never panics
 
+  body = text.strip_prefix("\u{feff}") else text
+  line_count = body.split('\n').count()
   var files = List<FileNumber>(), line_number = 0
-  for line in (text.strip_prefix("\u{feff}") else text).split('\n') {
+  for line in body.split('\n') {
     invariant 0 <= line_number <= lines.size and _rest.remaining() == lines[line_number..]
     invariant every file: FileNumber {
       files.has(file) == lines[..line_number].any(done => names(done, file))
     }
 
     line_number += 1
+    if line_number == line_count and not line.is_empty() { fail CutShort { line_number } }
     digits = line.trim()
     if digits.is_empty() { continue }
     files.push(digits.parse_digits(10) else fail BadLine { line_number })
@@ -52,6 +63,15 @@ pub proof fn cut_invents_no_file(text: [u8], end: Int, file: FileNumber) {
   require 0 <= end <= text.size
   claim if parse(text[..end]) returns files and files.has(file) {
     lines_of(text).any(line => names(line, file))
+  }
+
+  left = text[..end].strip_prefix("\u{feff}") else text[..end]
+  if left.last() == '\n' {
+    ended = left[..left.size - 1]
+    prove left == ended + ['\n'] + []
+    prove (text.strip_prefix("\u{feff}") else text) == ended + ['\n'] + text[end..]
+    parts_join(ended, '\n', [])
+    parts_join(ended, '\n', text[end..])
   }
 }
 

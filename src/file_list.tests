@@ -1,5 +1,6 @@
 expect parse("") == []
-expect parse("9\n3\n9\n003") == [3, 9]
+expect parse("\u{feff}") == []
+expect parse("9\n3\n9\n003\n") == [3, 9]
 expect parse("\u{feff}1\r\n\r\n \t2 \r\n") == [1, 2]
 expect parse("0\n9223372036854775807\n") == [0, Int.max_value()]
 
@@ -8,6 +9,12 @@ test "a line that isn't one file number is refused" {
   expect parse("5\n\n{line}\n6\n") fails BadLine { line_number: 3 }
 }
 
+test "a last line with no line feed is cut short, whatever it holds" {
+  line = each("12", "12\r", " ", "\r", "x", "\u{feff}")
+  expect parse("5\n\n{line}") fails CutShort { line_number: 3 }
+  expect parse("5\nx\n{line}") fails BadLine { line_number: 2 }
+}
+
 test "a list reads back as its set" (files: List<FileNumber>) {
-  expect parse(files.map(file => "{file}").join("\n")) == Set.of(files).keys().sorted()
+  expect parse(files.map(file => "{file}\n").join("")) == Set.of(files).keys().sorted()
 }

@@ -72,14 +72,26 @@ fn summarize(list: cli.FileOrDash, options: SummarizeOptions) {
     file_list.parse returned listed and capacity == options.capacity
   }
 
+  // A list that can't be read leaves the summary alone.
+  claim before io.update(_, _, _, _) { file_list.parse returned _ }
+
   // An update from here on may be missing from the list, so saving over it could undo it.
   out_at_start = io.stat(options.out.path())
   list_at_start = stat_of_list(list)
   name = list.file()?.text() else "standard input"
-  files = file_list.parse(io.reader_or_stdin(list.path()).read_all()) catch file_list.BadLine(bad) {
-    fail Trouble {
-      message: "{name}: line {bad.line_number}: expected a file number from 0 to {Int.max_value()}",
+  contents = io.reader_or_stdin(list.path()).read_all()
+  files = file_list.parse(contents) catch e {
+    (line_number, problem) = match e {
+      file_list.BadLine(bad) =>
+        (bad.line_number, "expected a file number from 0 to {Int.max_value()}")
+      file_list.CutShort(cut) => {
+        // A whole list can look cut if it's rewritten as it's read.
+        if stat_of_list(list) != list_at_start { fail changed_meanwhile(name) }
+        (cut.line_number, "the list may be cut short. It needs a final line ending")
+      }
     }
+
+    fail Trouble { message: "{name}: line {line_number}: {problem}" }
   }
 
   encoded = summary_file.encode(summary.summarize(files, options.capacity))

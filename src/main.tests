@@ -27,7 +27,7 @@ test "a list is summarized from a file or from standard input" with scenarios {
   with_tool(() => {
     expect_quiet("summarize a.txt -o a")
     expect run_command("info a") == CommandResult { stdout: "files: 4\ncapacity: 100\n" }
-    expect_quiet("summarize - -o piped", input: "5\n3\n3\n2\n1")
+    expect_quiet("summarize - -o piped", input: "5\n3\n3\n2\n1\n")
     expect read_file_bytes("piped") == read_file_bytes("a")
     expect_quiet("summarize b.txt -o a --capacity 7")
     expect run_command("info a") == CommandResult { stdout: "files: 3\ncapacity: 7\n" }
