@@ -148,6 +148,21 @@ test "a summary that's damaged after its first bytes is replaced" (position: u16
   })
 }
 
+fn empty_list(name: Str, out: Str) -> CommandResult {
+  refused(
+    "{name}: the list is empty, so {out} wasn't replaced. If the mirror really is empty, delete the summary first"
+  )
+}
+
+test "a pipe that fails at once doesn't wipe a summary" with scenarios {
+  with_tool(() => {
+    expect_quiet("summarize a.txt -o a")
+    expect run_command("summarize - -o a") == empty_list("standard input", "a")
+    expect run_command("summarize - -o a", input: "\n \n") == empty_list("standard input", "a")
+    expect run_command("info a") == CommandResult { stdout: "files: 4\ncapacity: 100\n" }
+  })
+}
+
 test "an updated summary is the rebuilt one, byte for byte" with scenarios {
   with_tool(() => {
     expect_quiet("summarize a.txt -o updated")
