@@ -163,6 +163,45 @@ test "a pipe that fails at once doesn't wipe a summary" with scenarios {
   })
 }
 
+type Existing = nothing | empty_file | whole | damaged | all_removed
+
+// Leaves `out` in that state, by way of a summary of `held`.
+fn prepare_out(existing: Existing, held: ShortList) {
+  if existing == :nothing { return }
+  expect_quiet("summarize - -o out", input: held.map(file => "{file}\n").join(""))
+  saved = read_file_bytes("out") else panic("it was just saved")
+  match existing {
+    :nothing | :whole => {}
+    :empty_file => write_file("out", "")
+    :damaged => write_file("out", saved[..saved.size - 1])
+    :all_removed => for file in Set.of(held) { expect_quiet("remove out {file}") }
+  }
+}
+
+test "a list with no files replaces all but a summary that counts some" (
+  held: ShortList,
+  blank_lines: List<LineEnding>,
+  has_mark: Bool,
+  is_piped: Bool,
+) with scenarios {
+  set_time_limit(300s)
+  existing = each(Existing.all)
+  list = (if has_mark { "\u{feff}" } else { "" }) + blank_lines.map(line => line.text).join("")
+  with_tool(() => {
+    prepare_out(existing, held)
+    before = read_file_bytes("out")
+    write_file("blank.txt", list)
+    (source, name) = if is_piped { ("-", "standard input") } else { ("blank.txt", "blank.txt") }
+    outcome = run_command("summarize {source} -o out -c 3", input: list)
+    if existing == :whole and not held.is_empty() {
+      expect outcome == empty_list(name, "out") and read_file_bytes("out") == before
+    } else {
+      expect outcome == CommandResult {}
+      expect run_command("info out") == CommandResult { stdout: "files: 0\ncapacity: 3\n" }
+    }
+  })
+}
+
 test "an updated summary is the rebuilt one, byte for byte" with scenarios {
   with_tool(() => {
     expect_quiet("summarize a.txt -o updated")
