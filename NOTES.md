@@ -17,6 +17,7 @@
 6. A command that fails or is interrupted never leaves half a summary. Two updates at once are both
    kept, and a rebuild never undoes one that was made while it ran.
 7. If I'm told that our lists differ by at least some number of files, they do.
+8. When `summarize` refuses my list, the summary that I had is unchanged.
 
 These guard against accidents, and not against file numbers that are chosen to deceive.
 
@@ -30,5 +31,7 @@ These guard against accidents, and not against file numbers that are chosen to d
 - A capacity of 0 only tests whether two lists are the same. Only memory limits a large one.
 - `summarize` replaces a summary or an empty file, and refuses to overwrite anything else. A damaged
   summary counts as one as long as its first nine bytes are whole.
+- A list with no files may make a new summary, or replace an empty file, a damaged summary or one
+  that counts no files.
 - `add` and `remove` don't read the list. `remove` refuses to take away more files than the summary
-  counts.
+  counts, but may take the last one.

@@ -35,6 +35,9 @@ compared at the smaller. If that's too small, no file is listed:
     $ missing-files compare east.summary north.summary
     missing-files: a longer summary is needed, since the lists differ by at least 100 files. Make north.summary again with --capacity 100 or more
 
+A list with no files, such as a failed pipe gives, doesn't replace a summary that counts any, and
+`summarize` exits with 2. If the mirror really is empty, delete the summary first.
+
 If the list's file or the summary changes while `summarize` is running, what it read may be mixed or
 out of date. So it saves nothing and exits with 2, and you can run it again. A list on standard
 input is taken as it comes.
@@ -117,7 +120,8 @@ parallel loops.
 - That a crash or a failing disk leaves the old summary or the new one, and that updates at the
   same time are all kept, even during a rebuild. The compiler checks that every write goes through
   std's `io.update`.
-- That `summarize` doesn't overwrite other files, and notices a list that changes while it runs.
+- That `summarize` doesn't overwrite other files or wipe a summary with an empty list, and notices a
+  list that changes while it runs.
 
 **Not checked**
 - A list has no count or checksum. One that's cut just after a line feed, or has a changed digit, is

@@ -109,8 +109,22 @@ fn summarize(list: cli.FileOrDash, options: SummarizeOptions) {
     // writer the most time to show itself.
     if stat_of_list(list) != list_at_start { fail changed_meanwhile(name) }
 
+    // A pipe whose writer failed looks just like an empty mirror.
+    if files.is_empty() and existing is some(saved) and counts_files(saved) {
+      fail Trouble {
+        message: "{name}: the list is empty, so {options.out.text()} wasn't replaced. "
+          + "If the mirror really is empty, delete the summary first",
+      }
+    }
+
     encoded
   })
+}
+
+// A damaged summary has no count to go by.
+fn counts_files(saved: [u8]) -> Bool {
+  held = summary_file.decode(saved) catch summary_file.Unreadable(_) { return false }
+  held.file_count > 0
 }
 
 // This is none for standard input or a pipe, which are meant to be written while they're read.
