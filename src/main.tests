@@ -265,6 +265,25 @@ test "a longer summary is asked for, and no file is listed" with scenarios {
   })
 }
 
+fn asks_for_lists(at_least: Str) -> CommandResult {
+  CommandResult {
+    exit_code: 3,
+    stderr: "missing-files: the lists differ by at least {at_least}. That many would be slow to recover, so send the lists instead\n",
+  }
+}
+
+fn numbers_up_to(last: Size) -> Text { List.filled_by(last, index => "{index + 1}\n").join("") }
+
+test "mirrors that are far apart are told to send the lists" with scenarios {
+  with_tool(() => {
+    expect_quiet("summarize - -o east", input: "1\n2\n123\n")
+    expect_quiet("summarize - -o west", input: numbers_up_to(10_004))
+    expect run_command("compare east west") == asks_for_lists("10,001 files")
+    expect_quiet("remove west 10004")
+    expect run_command("compare east west") == asks("10,000 files", "east and west", 10_000)
+  })
+}
+
 test "a summary that's missing, damaged or wrongly updated gives no answer" with scenarios {
   with_tool(() => {
     expect_quiet("summarize a.txt -o a")
