@@ -188,14 +188,20 @@ const inconsistent_message = "the summaries are inconsistent, as when a file was
 
 data Offer { name: Str, capacity: Size }
 
-// The true number of differences is unknown. Doubling finds it in a few rounds, but if one summary
-// may be long enough already, then only the other has to be made again.
 fn request_for_longer(offered: [Offer], at_least: Size) -> Text {
   too_short = offered.filter(offer => offer.capacity < at_least).map(offer => offer.name)
-  long_enough = offered.first_where(offer => offer.capacity >= at_least)
-  suggested = long_enough?.capacity else max(2 * (at_least - 1), at_least)
+  suggested = suggested_capacity(offered, at_least)
   "a longer summary is needed, since the lists differ by at least {at_least.with_noun("file")}. "
     + "Make {too_short.join(" and ")} again with --capacity {suggested} or more"
+}
+
+// The true number of differences is unknown. Doubling finds it in a few rounds, but if one summary
+// may be long enough already, then only the other has to be made again.
+fn suggested_capacity(offered: [Offer], at_least: Size) -> Int {
+  claim at_least <= result <= 10_000
+
+  long_enough = offered.first_where(offer => offer.capacity >= at_least)
+  long_enough?.capacity else max(2 * (at_least - 1), at_least)
 }
 
 fn print_lacking(name: Str, files: [FileNumber]) { io.write_stdout(listing(name, files)) }

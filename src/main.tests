@@ -284,6 +284,27 @@ test "mirrors that are far apart are told to send the lists" with scenarios {
   })
 }
 
+// This stands in for a summary that would be slow to make. Only its count and capacity are true.
+fn write_summary(name: Str, file_count: Size, capacity: Capacity) {
+  write_file(name, summary_file.encode(Summary { ..summary.summarize([], capacity), file_count }))
+}
+
+test "the advice can be followed, on both sides of each limit" with scenarios {
+  (gap, longer) = (each(2, 5000, 5001, 5002, 10_000, 10_001, 1 << 56), each(1, 9999, 10_001))
+  with_tool(() => {
+    write_summary("east", gap, 0)
+    write_summary("west", 0, longer)
+    (compared, at_least) = (run_command("compare east west"), "{gap.with_noun("file")}")
+    if gap > 10_000 {
+      expect compared == asks_for_lists(at_least)
+    } else if longer >= gap {
+      expect compared == asks(at_least, "east", min(longer, 10_000))
+    } else {
+      expect compared == asks(at_least, "east and west", min(2 * (gap - 1), 10_000))
+    }
+  })
+}
+
 test "a summary that's missing, damaged or wrongly updated gives no answer" with scenarios {
   with_tool(() => {
     expect_quiet("summarize a.txt -o a")
