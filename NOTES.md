@@ -1,15 +1,13 @@
 # Notes
 
 ## Open questions
-- **When should `compare` advise sending the lists?** It always suggests a capacity. For an empty
-  mirror and one of a million files that's 1999998, where the summary would be larger than the list
-  and comparing would take days.
+None.
 
 ## Rules that must always hold
 1. If our lists differ by no more files than the summaries' capacity, I'm told exactly which files
    differ, each on the side that lacks it.
 2. I'm never given an answer that disagrees with a spare check value. If the summaries are too
-   short, I'm asked for longer ones, and no file is listed.
+   short, I'm asked for longer ones or told to send the lists, and no file is listed.
 3. Updating my summary for a file that I added or removed gives the same summary as rebuilding it.
 4. My summary depends only on which files I hold, and not on the order of my list.
 5. A damaged summary is refused. So is a list that has a bad line, or that stops partway through a
@@ -18,6 +16,8 @@
    kept, and a rebuild never undoes one that was made while it ran.
 7. If I'm told that our lists differ by at least some number of files, they do.
 8. When `summarize` refuses my list, the summary that I had is unchanged.
+9. A capacity that `compare` suggests is never over 10,000, and never below the "at least" number
+   that it gives.
 
 These guard against accidents, and not against file numbers that are chosen to deceive.
 
@@ -27,7 +27,7 @@ These guard against accidents, and not against file numbers that are chosen to d
 - A number that's repeated in a list, or in one `add` or `remove`, counts once.
 - `compare` prints what the first summary lacks and then what the second does, each in rising order.
 - When both summaries are too short, `compare` suggests doubling the capacity that's known to be too
-  small. When only one is, it suggests the other's capacity.
+  small. When only one is, it suggests the other's capacity. Either way, it stops at 10,000.
 - A capacity of 0 only tests whether two lists are the same. Only memory limits a large one.
 - `summarize` replaces a summary or an empty file, and refuses to overwrite anything else. A damaged
   summary counts as one as long as its first nine bytes are whole.

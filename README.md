@@ -35,6 +35,10 @@ compared at the smaller. If that's too small, no file is listed:
     $ missing-files compare east.summary north.summary
     missing-files: a longer summary is needed, since the lists differ by at least 100 files. Make north.summary again with --capacity 100 or more
 
+It never suggests a capacity over 10,000. If the summaries are too short and that "at least" number
+is over 10,000, it says to send the lists instead. Summaries that are long enough always give their
+answer.
+
 A list with no files, such as a failed pipe gives, doesn't replace a summary that counts any, and
 `summarize` exits with 2. If the mirror really is empty, delete the summary first.
 
@@ -47,7 +51,7 @@ input is taken as it comes.
 | 0 | It's done. For `compare`, the lists are the same |
 | 1 | The lists differ, and the differences were printed |
 | 2 | An argument, a list or a summary is bad, or a file couldn't be read or written |
-| 3 | A longer summary is needed |
+| 3 | The summaries are too short, so make longer ones or send the lists |
 | 102 | Memory ran out, as it does for a huge capacity |
 
 **Only `add` a file that the summary doesn't hold, and only `remove` one that it does.** A summary
@@ -74,9 +78,11 @@ factors its top and bottom (src/roots.stet). Their roots are the files that only
 - If two lists differ by no more than the capacity, then comparing their summaries gives an answer,
   and it's exact: it has every missing file, on the side that lacks it, and no other file. They're
   never called too short or inconsistent.
-- If they differ by 1 to 8 files more than the capacity, a longer summary is asked for.
+- If they differ by 1 to 8 files more than the capacity, the summaries are called too short.
 - When the comparison finds that two lists differ by at least N files, they do, and N is over the
   capacity.
+- The capacity that's chosen as advice for "at least N" is from N to 10,000, and there's none just
+  when N is over 10,000. Putting those numbers in the message is only tested.
 - The comparison ends without a panic on any two summaries, even wrongly updated ones, as long as
   memory lasts. The proof doesn't say how soon.
 - `compare` prints nothing of an answer until it has one. Each side's missing files are then sent to
@@ -106,7 +112,7 @@ parallel loops.
   no answer that fails this check, whatever the summaries hold.
 
 **Only tested**
-- That a longer summary is asked for when the lists are more than 8 files over the capacity. This
+- That summaries are called too short when the lists are more than 8 files over the capacity. This
   rests on the spare values, so it's overwhelmingly likely, and not certain. A coincidence could
   give a wrong answer there, or call the summaries inconsistent, and someone who chooses the file
   numbers can arrange one.
@@ -115,7 +121,7 @@ parallel loops.
   would pass it.
 - The commands around the proved parts: reading arguments, opening the right files, having `add`
   and `remove` make the right update, saving the summary that was worked out, the wording of each
-  line and message, and the capacity that's suggested. Generated runs of the commands are compared
+  line and message, and which capacity is suggested. Generated runs of the commands are compared
   with two plain lists.
 - That a crash or a failing disk leaves the old summary or the new one, and that updates at the
   same time are all kept, even during a rebuild. The compiler checks that every write goes through

@@ -168,7 +168,7 @@ fn compare(first_file: cli.File, second_file: cli.File) -> u8 {
           Offer { name: first_file.text(), capacity: first.capacity() },
           Offer { name: second_file.text(), capacity: second.capacity() },
         ]
-        return report(exit_too_short, request_for_longer(offered, at_least))
+        return report(exit_too_short, advice(offered, at_least))
       }
       :inconsistent => fail Trouble { message: inconsistent_message }
     }
@@ -188,20 +188,29 @@ const inconsistent_message = "the summaries are inconsistent, as when a file was
 
 data Offer { name: Str, capacity: Size }
 
-fn request_for_longer(offered: [Offer], at_least: Size) -> Text {
-  too_short = offered.filter(offer => offer.capacity < at_least).map(offer => offer.name)
+// Recovering this many differences takes half a minute, and the time grows with their square.
+const max_suggested_capacity = 10_000
+
+fn advice(offered: [Offer], at_least: Size) -> Text {
+  finding = "the lists differ by at least {at_least.with_noun("file")}"
   suggested = suggested_capacity(offered, at_least)
-  "a longer summary is needed, since the lists differ by at least {at_least.with_noun("file")}. "
+    else return "{finding}. That many would be slow to recover, so send the lists instead"
+
+  too_short = offered.filter(offer => offer.capacity < at_least).map(offer => offer.name)
+  "a longer summary is needed, since {finding}. "
     + "Make {too_short.join(" and ")} again with --capacity {suggested} or more"
 }
 
 // The true number of differences is unknown. Doubling finds it in a few rounds, but if one summary
 // may be long enough already, then only the other has to be made again.
-fn suggested_capacity(offered: [Offer], at_least: Size) -> Int {
-  claim at_least <= result <= 10_000
+fn suggested_capacity(offered: [Offer], at_least: Size) -> Int? {
+  claim (result is none) == (at_least > 10_000)
+  claim if result is some(capacity) { at_least <= capacity <= 10_000 }
 
+  if at_least > max_suggested_capacity { return none }
   long_enough = offered.first_where(offer => offer.capacity >= at_least)
-  long_enough?.capacity else max(2 * (at_least - 1), at_least)
+  wanted = long_enough?.capacity else max(2 * (at_least - 1), at_least)
+  min(wanted, max_suggested_capacity)
 }
 
 fn print_lacking(name: Str, files: [FileNumber]) { io.write_stdout(listing(name, files)) }
