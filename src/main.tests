@@ -47,6 +47,15 @@ test "bad input is refused, and nothing is saved" with scenarios {
   })
 }
 
+fn bad_capacity() -> CommandResult { refused("--capacity must be 0 to 100000 (see --help)") }
+
+// The list is missing, so a run that got as far as reading it would say that instead.
+test "a slip in the capacity is refused before the list is read" with scenarios {
+  with_tool(() => {
+    expect run_command("summarize nothing -o a --capacity 100000000000") == bad_capacity()
+  })
+}
+
 fn cut_short(name: Str, line_number: Int) -> CommandResult {
   refused("{name}: line {line_number}: the list may be cut short. It needs a final line ending")
 }
