@@ -72,6 +72,9 @@ fn summarize(list: cli.FileOrDash, options: SummarizeOptions) {
     file_list.parse returned listed and capacity == options.capacity
   }
 
+  // No argument can make a summary that's too large for memory.
+  claim before summary.summarize(_, capacity) { capacity <= 100_000 }
+
   // A list that can't be read leaves the summary alone.
   claim before io.update(_, _, _, _) { file_list.parse returned _ }
 

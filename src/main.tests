@@ -56,6 +56,13 @@ test "a slip in the capacity is refused before the list is read" with scenarios 
   })
 }
 
+test "any capacity over the limit is told the limit" (excess: Size, zeros: u8) with scenarios {
+  capacity = "{100_001 + excess}{"0".repeat(zeros)}"
+  with_tool(() => {
+    expect run_command("summarize nothing -o a --capacity {capacity}") == bad_capacity()
+  })
+}
+
 fn cut_short(name: Str, line_number: Int) -> CommandResult {
   refused("{name}: line {line_number}: the list may be cut short. It needs a final line ending")
 }
