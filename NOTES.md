@@ -15,7 +15,7 @@ None.
 6. A command that fails or is interrupted never leaves half a summary. Two updates at once are both
    kept, and a rebuild never undoes one that was made while it ran.
 7. If I'm told that our lists differ by at least some number of files, they do.
-8. When `summarize` refuses my list, the summary that I had is unchanged.
+8. When `summarize` refuses my list or my capacity, the summary that I had is unchanged.
 9. A capacity that `compare` suggests is never over 10,000, and never below the "at least" number
    that it gives.
 
@@ -28,7 +28,9 @@ These guard against accidents, and not against file numbers that are chosen to d
 - `compare` prints what the first summary lacks and then what the second does, each in rising order.
 - When both summaries are too short, `compare` suggests doubling the capacity that's known to be too
   small. When only one is, it suggests the other's capacity. Either way, it stops at 10,000.
-- A capacity of 0 only tests whether two lists are the same. Only memory limits a large one.
+- A capacity of 0 only tests whether two lists are the same.
+- A capacity over 100,000 is refused before the list is read. A saved summary opens and can be
+  updated, whatever its capacity.
 - `summarize` replaces a summary or an empty file, and refuses to overwrite anything else. A damaged
   summary counts as one as long as its first nine bytes are whole.
 - A list with no files may make a new summary, or replace an empty file, a damaged summary or one

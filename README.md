@@ -28,8 +28,8 @@ Keep a summary up to date without reading the list again:
     capacity: 100
 
 The *capacity* is the most differences that a summary can recover, counting both sides. It's 100
-unless you give `--capacity`, and each one takes 8 bytes. Summaries with different capacities are
-compared at the smaller. If that's too small, no file is listed:
+unless you give `--capacity`, which can be up to 100,000, and each one takes 8 bytes. Summaries with
+different capacities are compared at the smaller. If that's too small, no file is listed:
 
     $ seq 1 999900 | missing-files summarize - -o north.summary --capacity 60
     $ missing-files compare east.summary north.summary
@@ -52,7 +52,7 @@ input is taken as it comes.
 | 1 | The lists differ, and the differences were printed |
 | 2 | An argument, a list or a summary is bad, or a file couldn't be read or written |
 | 3 | The summaries are too short, so make longer ones or send the lists |
-| 102 | Memory ran out, as it does for a huge capacity |
+| 102 | Memory ran out |
 
 **Only `add` a file that the summary doesn't hold, and only `remove` one that it does.** A summary
 is too short to tell. After such a slip, `compare` may list that file wrongly or call the summaries
@@ -95,6 +95,8 @@ factors its top and bottom (src/roots.stet). Their roots are the files that only
 - Wherever a list is cut, what's left is refused, or has only files of the whole list.
 - No list, `add` or `remove` passes the same number twice to a summary. A number that's added in
   two separate commands isn't caught, as is said above.
+- `summarize` never makes a summary with a capacity over 100,000. Its refusal of a larger one is
+  only tested.
 - A summary's values are the ones described above, whatever the order of the files.
 - Adding files that a summary doesn't hold, or removing ones that it does, gives the same summary
   as rebuilding it.

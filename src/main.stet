@@ -5,12 +5,12 @@ import printf
 import system
 import ./file_list
 import ./reconcile
-import ./summary { Capacity, FileNumber, Summary }
+import ./summary { FileNumber, Summary }
 import ./summary_file
 
 // Finds the files that two mirrors lack, from a short summary of each.
 type Command =
-  // summarize a list with one number on each line
+  // summarize a list with one number on each line (--capacity up to 100000)
   | summarize(list: cli.FileOrDash, SummarizeOptions)
   | compare(first: cli.File, second: cli.File)  // list the files that each summary's mirror lacks
   | add(summary: cli.File, numbers: FileNumbers)  // update a summary for files that weren't in it
@@ -19,9 +19,13 @@ type Command =
 
 type FileNumbers = List<FileNumber> where it.size > 0
 
+// This limits only new summaries. One that's already saved may have any capacity.
+const max_new_capacity = 100_000
+type NewCapacity = Int where 0 <= it <= max_new_capacity
+
 data SummarizeOptions {
-  out: cli.File,             // where to save the summary
-  capacity: Capacity = 100,  // the most differences that it can recover
+  out: cli.File,                // where to save the summary
+  capacity: NewCapacity = 100,  // the most differences that it can recover
 }
 
 Command is cli.Cli
@@ -39,13 +43,22 @@ data Trouble { message: Text }
 claim never uses files except [files.read, io.update]
 
 fn main() -> u8 {
-  command = cli.read<Command>("missing-files") catch e { return cli.report(e) }
+  command = cli.read<Command>("missing-files") catch e { return report_bad_arguments(e) }
   run(command) catch e {
     match e {
       Trouble(trouble) => report(exit_trouble, trouble.message)
       io.Error(error) => report(exit_trouble, "{error.unquoted()}")
     }
   }
+}
+
+fn report_bad_arguments(error: cli.Error) -> u8 {
+  // std/cli's own message leaves out the limit if the number is too large for an Int.
+  if error.reason is :invalid and error.name == "--capacity" {
+    return report(exit_trouble, "--capacity must be 0 to {max_new_capacity} (see --help)")
+  }
+
+  cli.report(error)
 }
 
 fn report(exit_code: u8, message: Str) -> u8 {

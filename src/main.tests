@@ -59,7 +59,31 @@ test "a slip in the capacity is refused before the list is read" with scenarios 
 test "any capacity over the limit is told the limit" (excess: Size, zeros: u8) with scenarios {
   capacity = "{100_001 + excess}{"0".repeat(zeros)}"
   with_tool(() => {
-    expect run_command("summarize nothing -o a --capacity {capacity}") == bad_capacity()
+    for option in ["--capacity", "-c"] {
+      expect run_command("summarize nothing -o a {option} {capacity}") == bad_capacity()
+    }
+  })
+}
+
+test "the largest capacity is 100,000, as the help says" with scenarios {
+  with_tool(() => {
+    expect_quiet("summarize - -o a --capacity 100000")
+    expect run_command("summarize a.txt -o a --capacity 100001") == bad_capacity()
+    expect run_command("info a") == CommandResult { stdout: "files: 0\ncapacity: 100000\n" }
+    expect run_command("--help").stdout.contains("(--capacity up to 100000)")
+    expect run_command("summarize --help").stdout.contains("(0 to 100000)")
+  })
+}
+
+test "a saved summary with a larger capacity can still be used" with scenarios {
+  with_tool(() => {
+    write_file("old", summary_file.encode(summary.summarize([2, 3], 100_001)))
+    expect_quiet("add old 8 9")
+    expect_quiet("remove old 2")
+    expect run_command("info old") == CommandResult { stdout: "files: 3\ncapacity: 100001\n" }
+    expect_quiet("summarize b.txt -o b")
+    expect run_command("compare old b")
+      == CommandResult { exit_code: 1, stdout: "old lacks 2\nb lacks 9\n" }
   })
 }
 
@@ -301,7 +325,7 @@ test "mirrors that are far apart are told to send the lists" with scenarios {
 }
 
 // This stands in for a summary that would be slow to make. Only its count and capacity are true.
-fn write_summary(name: Str, file_count: Size, capacity: Capacity) {
+fn write_summary(name: Str, file_count: Size, capacity: summary.Capacity) {
   write_file(name, summary_file.encode(Summary { ..summary.summarize([], capacity), file_count }))
 }
 
