@@ -36,6 +36,23 @@ test "$code" = 3
 test ! -s out
 grep -q 'a longer summary is needed' err
 
+# Neither a failed pipe nor one that stops within a line changes the summary.
+cp a kept
+for writer in 'false' "head -c $(($(wc -c < a.txt) - 2)) a.txt"; do
+  code=0
+  $writer | "$PROGRAM" summarize - -o a 2> err || code=$?
+  test "$code" = 2
+  cmp a kept
+done
+
+# An empty mirror is too far from this one for any summary to help.
+"$PROGRAM" summarize - -o empty --capacity 100000 < /dev/null
+code=0
+"$PROGRAM" compare a empty > out 2> err || code=$?
+test "$code" = 3
+test ! -s out
+grep -q 'send the lists' err
+
 # Twenty updates at once are all kept, and give what rebuilding does.
 updates=
 for n in 1 2 3 4 5 6 7 8 9 10; do
