@@ -65,13 +65,12 @@ pub proof fn cut_invents_no_file(text: [u8], end: Int, file: FileNumber) {
     lines_of(text).any(line => names(line, file))
   }
 
+  // What's left and the whole list have the same lines, up to the last line feed that's left.
   left = text[..end].strip_prefix("\u{feff}") else text[..end]
   if left.last() == '\n' {
     ended = left[..left.size - 1]
     prove left == ended + ['\n'] + []
     prove (text.strip_prefix("\u{feff}") else text) == ended + ['\n'] + text[end..]
-    parts_join(ended, '\n', [])
-    parts_join(ended, '\n', text[end..])
   }
 }
 
