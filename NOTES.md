@@ -6,8 +6,9 @@ None.
 ## Rules that must always hold
 1. If our lists differ by no more files than the summaries' capacity, I'm told exactly which files
    differ, each on the side that lacks it.
-2. I'm never given an answer that disagrees with a spare check value. If the summaries are too
-   short, I'm asked for longer ones or told to send the lists, and no file is listed.
+2. I'm never given an answer that disagrees with a spare check value, or a line of a plan that rests
+   on one. If summaries are too short, I'm asked for longer ones or told to send the lists, and no
+   file is listed from them.
 3. Updating my summary for a file that I added or removed gives the same summary as rebuilding it.
 4. My summary depends only on which files I hold, and not on the order of my list.
 5. A damaged summary is refused. So is a list that has a bad line, or that stops partway through a
@@ -16,8 +17,13 @@ None.
    kept, and a rebuild never undoes one that was made while it ran.
 7. If I'm told that our lists differ by at least some number of files, they do.
 8. When `summarize` refuses my list or my capacity, the summary that I had is unchanged.
-9. A capacity that `compare` suggests is never over 10,000, and never below the "at least" number
-   that it gives.
+9. A capacity that `compare` or `plan` suggests is never over 10,000, and never below the "at least"
+   number that it gives.
+10. Whatever the summaries hold, a plan never tells me to fetch a file that my list has, or to send
+    one that it lacks.
+11. A rightly made summary that's within its capacity of my list, or of a mirror that's been worked
+    out, is worked out exactly, in whatever order I name them.
+12. `plan` changes no file.
 
 These guard against accidents, and not against file numbers that are chosen to deceive.
 
@@ -37,3 +43,9 @@ These guard against accidents, and not against file numbers that are chosen to d
   that counts no files.
 - `add` and `remove` don't read the list. `remove` refuses to take away more files than the summary
   counts, but may take the last one.
+- `plan` lists nothing and exits with 2 if my list's file changes before the plan is ready.
+- To `plan`, a name is repeated only if it's spelled the same, so `a` and `./a` are two mirrors.
+- `plan` leaves a mirror out only after trying it against my list and every mirror that's worked
+  out. It's then called inconsistent if any of those tries found it so.
+- `plan` reports the mirrors that it left out before it prints the plan. If my list is refused, it
+  reports only that.
