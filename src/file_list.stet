@@ -83,3 +83,8 @@ pub fn without_repeats(take files: List<FileNumber>) -> List<FileNumber> {
   files.dedup()
   files
 }
+
+// A binary search, for a list that's in rising order.
+pub fn has(files: [FileNumber], file: FileNumber) -> Bool {
+  files.get(files.partition_point(listed => listed < file)) == file
+}

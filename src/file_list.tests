@@ -18,3 +18,9 @@ test "a last line with no line feed is cut short, whatever it holds" {
 test "a list reads back as its set" (files: List<FileNumber>) {
   expect parse(files.map(file => "{file}\n").join("")) == Set.of(files).keys().sorted()
 }
+
+test "a search finds just the files that are listed" (files: List<FileNumber>, other: FileNumber) {
+  rising = without_repeats(files)
+  expect files.all(file => has(rising, file))
+  expect has(rising, other) == files.has(other)
+}
