@@ -94,22 +94,8 @@ fn summarize(list: cli.FileOrDash, options: SummarizeOptions) {
   // An update from here on may be missing from the list, so saving over it could undo it.
   out_at_start = io.stat(options.out.path())
   list_at_start = stat_of_list(list)
-  name = list.file()?.text() else "standard input"
-  contents = io.reader_or_stdin(list.path()).read_all()
-  files = file_list.parse(contents) catch e {
-    (line_number, problem) = match e {
-      file_list.BadLine(bad) =>
-        (bad.line_number, "expected a file number from 0 to {Int.max_value()}")
-      file_list.CutShort(cut) => {
-        // A whole list can look cut if it's rewritten as it's read.
-        if stat_of_list(list) != list_at_start { fail changed_meanwhile(name) }
-        (cut.line_number, "the list may be cut short. It needs a final line ending")
-      }
-    }
-
-    fail Trouble { message: "{name}: line {line_number}: {problem}" }
-  }
-
+  name = name_of_list(list)
+  files = read_list(list, list_at_start, :summarize)
   encoded = summary_file.encode(summary.summarize(files, options.capacity))
   io.update(options.out.path(), existing => {
     // A slip such as naming the list as the output mustn't destroy it.
@@ -119,11 +105,13 @@ fn summarize(list: cli.FileOrDash, options: SummarizeOptions) {
       fail Trouble { message: "{options.out.text()}: it isn't a summary, so it wasn't replaced" }
     }
 
-    if io.stat(options.out.path()) != out_at_start { fail changed_meanwhile(options.out.text()) }
+    if io.stat(options.out.path()) != out_at_start {
+      fail changed_meanwhile(options.out.text(), :summarize)
+    }
 
     // What was read may be part of one list and part of another. Checking this late gives a slow
     // writer the most time to show itself.
-    if stat_of_list(list) != list_at_start { fail changed_meanwhile(name) }
+    if stat_of_list(list) != list_at_start { fail changed_meanwhile(name, :summarize) }
 
     // A pipe whose writer failed looks just like an empty mirror.
     if files.is_empty() and existing is some(saved) and counts_files(saved) {
@@ -143,15 +131,46 @@ fn counts_files(saved: [u8]) -> Bool {
   held.file_count > 0
 }
 
+// The commands that read a list, and what becomes of their results.
+table ListCommand | outcome: Str {
+  summarize       | "saved"
+  plan            | "listed"
+}
+
+fn read_list(
+  list: cli.FileOrDash,
+  list_at_start: io.Stat?,
+  command: ListCommand,
+) -> List<FileNumber> {
+  name = name_of_list(list)
+  contents = io.reader_or_stdin(list.path()).read_all()
+  file_list.parse(contents) catch e {
+    (line_number, problem) = match e {
+      file_list.BadLine(bad) =>
+        (bad.line_number, "expected a file number from 0 to {Int.max_value()}")
+      file_list.CutShort(cut) => {
+        // A whole list can look cut if it's rewritten as it's read.
+        if stat_of_list(list) != list_at_start { fail changed_meanwhile(name, command) }
+        (cut.line_number, "the list may be cut short. It needs a final line ending")
+      }
+    }
+
+    fail Trouble { message: "{name}: line {line_number}: {problem}" }
+  }
+}
+
+fn name_of_list(list: cli.FileOrDash) -> Text { list.file()?.text() else "standard input" }
+
 // This is none for standard input or a pipe, which are meant to be written while they're read.
 fn stat_of_list(list: cli.FileOrDash) -> io.Stat? {
   stat = try io.stat(try list.path())
   if stat.kind is :file { stat } else { none }
 }
 
-fn changed_meanwhile(name: Str) -> Trouble {
+fn changed_meanwhile(name: Str, command: ListCommand) -> Trouble {
   Trouble {
-    message: "{name}: it changed while summarize was running, so nothing was saved. Try again",
+    message: "{name}: it changed while {command.name} was running, "
+      + "so nothing was {command.outcome}. Try again",
   }
 }
 
