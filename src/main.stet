@@ -4,20 +4,25 @@ import io
 import printf
 import system
 import ./file_list
+import ./mirrors
 import ./reconcile
 import ./summary { FileNumber, Summary }
 import ./summary_file
+import ./transfers { Peer, Plan }
 
 // Finds the files that two mirrors lack, from a short summary of each.
 type Command =
   // summarize a list with one number on each line (--capacity up to 100000)
   | summarize(list: cli.FileOrDash, SummarizeOptions)
   | compare(first: cli.File, second: cli.File)  // list the files that each summary's mirror lacks
+  // list what to fetch and send, given my list and mirrors' summaries, best first
+  | plan(list: cli.FileOrDash, summary: SummaryFiles)
   | add(summary: cli.File, numbers: FileNumbers)  // update a summary for files that weren't in it
   | remove(summary: cli.File, numbers: FileNumbers)  // update a summary for files that it has lost
   | info(summary: cli.File)  // show a summary's file count and capacity
 
 type FileNumbers = List<FileNumber> where it.size > 0
+type SummaryFiles = List<cli.File> where it.size > 0
 
 // This limits only new summaries. One that's already saved may have any capacity.
 const max_new_capacity = 100_000
@@ -69,6 +74,7 @@ fn run(command: Command) -> u8 {
   match command {
     :summarize(list, options) => summarize(list, options)
     :compare(first, second) => return compare(first, second)
+    :plan(list, named) => return plan(list, named)
     :add(file, numbers) => update(file, held => held.with_files(file_list.without_repeats(numbers)))
     :remove(file, numbers) =>
       update(file, held => held.without_files(file_list.without_repeats(numbers)))
@@ -205,7 +211,9 @@ fn compare(first_file: cli.File, second_file: cli.File) -> u8 {
         ]
         return report(exit_too_short, advice(offered, at_least))
       }
-      :inconsistent => fail Trouble { message: inconsistent_message }
+      :inconsistent => fail Trouble {
+        message: "the summaries are {inconsistency}. Make them again from the lists",
+      }
     }
   }
 
@@ -218,8 +226,7 @@ fn compare(first_file: cli.File, second_file: cli.File) -> u8 {
   }
 }
 
-const inconsistent_message = "the summaries are inconsistent, as when a file was added twice, "
-  + "or removed without being there. Make them again from the lists"
+const inconsistency = "inconsistent, as when a file was added twice, or removed without being there"
 
 data Offer { name: Str, capacity: Size }
 
@@ -253,6 +260,77 @@ fn print_lacking(name: Str, files: [FileNumber]) { io.write_stdout(listing(name,
 fn listing(name: Str, files: [FileNumber]) -> Text {
   shown = printf.replace_control_chars(name)
   files.map(file => "{shown} lacks {file}\n").join("")
+}
+
+fn plan(list: cli.FileOrDash, named: [cli.File]) -> u8 {
+  list_at_start = stat_of_list(list)
+  mine = read_list(list, list_at_start, :plan)
+  (peers, left_out) = survey(mine, named)
+  planned = transfers.plan(mine, peers)
+
+  // As in summarize, checking this late gives a slow writer the most time to show itself.
+  if stat_of_list(list) != list_at_start { fail changed_meanwhile(name_of_list(list), :plan) }
+
+  // These come first, so that they're still seen if the plan's reader stops early.
+  for mirror in left_out { _ = report(mirror.exit_code, mirror.message) }
+  io.write_stdout(plan_listing(planned, peers))
+  plan_exit_code(planned, left_out)
+}
+
+// A mirror that couldn't be worked out, and its place among those that were named.
+data LeftOut { place: Size, exit_code: u8, message: Text }
+
+// Returns the mirrors that were worked out and those that weren't, each in the order of their
+// names.
+fn survey(mine: [FileNumber], named: [cli.File]) -> (List<Peer>, List<LeftOut>) {
+  var summaries = List<Summary>(), places = List<Size>(), left_out = List<LeftOut>()
+  for place, file in named {
+    if named[..place].any(earlier => earlier.text() == file.text()) { continue }
+    loaded = load(file) catch e {
+      message = match e {
+        Trouble(trouble) => trouble.message
+        io.Error(error) => error.unquoted()
+      }
+
+      left_out.push(LeftOut { place, exit_code: exit_trouble, message })
+      continue
+    }
+
+    summaries.push(loaded)
+    places.push(place)
+  }
+
+  var peers = List<Peer>()
+  for at, finding in mirrors.work_out(mine, summaries) {
+    place = places[at]
+    name = named[place].text()
+    match finding {
+      :worked_out(known) => peers.push(Peer { name, differing: known.differing })
+      :inconsistent => {
+        message = "{name}: the summary is {inconsistency}. Make it again from its mirror's list"
+        left_out.push(LeftOut { place, exit_code: exit_trouble, message })
+      }
+      :too_short(at_least) => {
+        offer = Offer { name, capacity: summaries[at].capacity() }
+        message = "{name}: {advice([offer], at_least)}"
+        left_out.push(LeftOut { place, exit_code: exit_too_short, message })
+      }
+    }
+  }
+
+  (peers, left_out.sorted_by(mirror => mirror.place))
+}
+
+fn plan_listing(planned: Plan, peers: [Peer]) -> Text {
+  shown = peers.map(peer => printf.replace_control_chars(peer.name))
+  planned.fetches.map(fetch => "fetch {fetch.file} from {shown[fetch.peer]}\n").join("")
+    + planned.sends.map(send => "send {send.file} to {shown[send.peer]}\n").join("")
+}
+
+fn plan_exit_code(planned: Plan, left_out: [LeftOut]) -> u8 {
+  if left_out.any(mirror => mirror.exit_code == exit_trouble) { return exit_trouble }
+  if not left_out.is_empty() { return exit_too_short }
+  if planned.is_empty() { exit_ok } else { exit_different }
 }
 
 fn update(file: cli.File, change: pure fn(Summary) -> Summary fails summary.UpdateError) {

@@ -580,3 +580,109 @@ test "no command uses or updates a summary that has a changed byte" (position: u
     expect read_file_bytes("b") == damaged
   })
 }
+
+fn list_of(files: [Int]) -> Text { files.map(file => "{file}\n").join("") }
+
+fn make_summary(name: Str, files: [Int], capacity: Int) {
+  expect_quiet("summarize - -o {name} -c {capacity}", input: list_of(files))
+}
+
+fn left_out_as_short(name: Str, at_least: Int, capacity: Int) -> Text {
+  "missing-files: {name}: a longer summary is needed, since the lists differ by at least {at_least.with_noun("file")}. Make {name} again with --capacity {capacity} or more\n"
+}
+
+fn left_out_as_inconsistent(name: Str) -> Text {
+  "missing-files: {name}: the summary is inconsistent, as when a file was added twice, or removed without being there. Make it again from its mirror's list\n"
+}
+
+// West is within its capacity of my list, north only of west, and south of none of them.
+fn with_three_mirrors(scene: fn()) {
+  with_tool(() => {
+    write_file("mine.txt", "10\n1\n2\n3\n4\n2\n")
+    make_summary("west", [2, 3, 4, 9, 20], 4)
+    make_summary("north", [2, 3, 9, 20, 100], 2)
+    make_summary("south", [1, 2, 3, 7, 9], 3)
+    scene()
+  })
+}
+
+test "a plan follows my order, in which a repeated name counts once" with scenarios {
+  with_three_mirrors(() => {
+    expect run_command("plan mine.txt north west north") == CommandResult {
+      exit_code: 1,
+      stdout: "fetch 9 from north\nfetch 20 from north\nfetch 100 from north\n"
+        + "send 1 to north\nsend 1 to west\nsend 4 to north\nsend 10 to north\nsend 10 to west\n",
+    }
+  })
+}
+
+test "a mirror whose summary is too short is left out of the plan" with scenarios {
+  with_three_mirrors(() => {
+    expect run_command("plan mine.txt south west north") == CommandResult {
+      exit_code: 3,
+      stdout: "fetch 9 from west\nfetch 20 from west\nfetch 100 from north\n"
+        + "send 1 to west\nsend 1 to north\nsend 4 to north\nsend 10 to west\nsend 10 to north\n",
+      stderr: left_out_as_short("south", 4, 6),
+    }
+  })
+}
+
+test "my list can come from standard input, and can be empty" with scenarios {
+  with_three_mirrors(() => {
+    expect_quiet("plan - north", input: "100\n20\n9\n3\n2\n")
+    make_summary("east", [7], 1)
+    expect run_command("plan - east")
+      == CommandResult { exit_code: 1, stdout: "fetch 7 from east\n" }
+  })
+}
+
+test "a mirror's slip doesn't have me fetch a file that I hold" with scenarios {
+  with_three_mirrors(() => {
+    expect_quiet("add west 2")
+    expect run_command("plan - south west north", input: "2\n3\n20\n100\n") == CommandResult {
+      exit_code: 2,
+      stdout: "fetch 9 from north\n",
+      stderr: left_out_as_short("south", 4, 6) + left_out_as_inconsistent("west"),
+    }
+  })
+}
+
+test "each summary that can't be read is reported once, in my order" with scenarios {
+  with_three_mirrors(() => {
+    write_file("cut", "MFSS")
+    expect run_command("plan - gone south cut north a.txt gone", input: "2\n3\n20\n100\n")
+      == CommandResult {
+        exit_code: 2,
+        stdout: "fetch 9 from north\n",
+        stderr: "missing-files: gone: no such file or folder\n"
+          + left_out_as_short("south", 4, 6)
+          + "missing-files: cut: the summary is damaged or incomplete\n"
+          + "missing-files: a.txt: it isn't a summary\n",
+      }
+
+    expect run_command("plan mine.txt gone") == refused("gone: no such file or folder")
+  })
+}
+
+test "there's no plan without my whole list and a summary's name" with scenarios {
+  with_three_mirrors(() => {
+    expect run_command("plan - west gone", input: "2\n3\n4\n9\n2") == cut_short("standard input", 5)
+    expect run_command("plan - west", input: "2\nx\n")
+      == refused("standard input: line 2: expected a file number from 0 to 9223372036854775807")
+    expect run_command("plan nothing west") == refused("nothing: no such file or folder")
+    unnamed = run_command("plan mine.txt")
+    expect unnamed.exit_code == 2 and unnamed.stdout == ""
+  })
+}
+
+test "a plan's advice stops at 10,000, as compare's does" with scenarios {
+  with_tool(() => {
+    write_summary("east", 10_000, 1)
+    write_summary("west", 10_001, 1)
+    expect run_command("plan - east west") == CommandResult {
+      exit_code: 3,
+      stderr: left_out_as_short("east", 10_000, 10_000)
+        + "missing-files: west: the lists differ by at least 10,001 files. That many would be slow to recover, so send the lists instead\n",
+    }
+  })
+}
