@@ -686,3 +686,143 @@ test "a plan's advice stops at 10,000, as compare's does" with scenarios {
     }
   })
 }
+
+test "a name can't add a line to a plan" with scenarios {
+  with_tool(() => {
+    write_file("x\ny", summary_of_b())
+    expect run_command("plan - 'x\ny'", input: "1\n2\n3\n")
+      == CommandResult { exit_code: 1, stdout: "fetch 8 from x\u{fffd}y\nsend 1 to x\u{fffd}y\n" }
+  })
+}
+
+// Each drawn mirror is a few changes from the last one, or if it's a branch, from the one before.
+// Its capacity is about that many, so that long chains are common.
+data Drawn { is_branch: Bool, changes: Changes, slack: Slack, slip: Slot?, rank: u8 }
+type Slack = Int where -1 <= it <= 1
+type DrawnMirrors = List<Drawn> where 1 <= it.size <= 6
+
+// `counts` says how many times a summary counts each of the few files. A slip makes one 2 or -1.
+data Counted { name: Text, counts: List<Int>, capacity: Int }
+
+fn Counted.is_near(self, other: [Int]) -> Bool {
+  List.filled_by(other.size, slot => (@counts[slot] - other[slot]).abs()).sum() <= @capacity
+}
+
+fn Counted.is_right(self) -> Bool { @counts.all(count => count is 0 | 1) }
+
+fn files_counted(counts: [Int]) -> List<Int> {
+  List
+    .filled_by(counts.size, slot => slot)
+    .filter(slot => counts[slot] == 1)
+    .map(slot => few_files[slot])
+}
+
+// Saves each mirror's summary, and returns them in my order of preference.
+fn make_mirrors(mine: [Int], drawn: [Drawn], has_slips: Bool) -> List<Counted> {
+  var lists: List<List<Int>> = [copy mine], ranked = List<(u8, Counted)>()
+  for at, mirror in drawn {
+    var counts = copy lists[if mirror.is_branch and at > 0 { at - 1 } else { at }]
+    for slot in mirror.changes { counts[slot] = 1 - counts[slot] }
+    lists.push(counts)
+    (name, capacity) = ("m{at}", max(mirror.changes.size + mirror.slack, 0))
+    make_summary(name, files_counted(counts), capacity)
+    if has_slips and mirror.slip is some(slot) and counts.sum() > 0 {
+      expect_quiet("{if counts[slot] == 1 { "add" } else { "remove" }} {name} {few_files[slot]}")
+      counts[slot] = if counts[slot] == 1 { 2 } else { -1 }
+    }
+
+    ranked.push((mirror.rank, Counted { name, counts, capacity }))
+  }
+
+  ranked.sorted_by(pair => pair.0).map(pair => pair.1)
+}
+
+// The rules of plan, on plain lists.
+fn plain_plan(mine: [Int], named: [Counted]) -> CommandResult {
+  var reached: List<List<Int>> = [copy mine]
+  for _ in named {
+    for mirror in named {
+      if mirror.is_right() and reached.any(counts => mirror.is_near(counts)) {
+        reached.push(mirror.counts)
+      }
+    }
+  }
+
+  var known = List<Counted>(), stderr = ""
+  for mirror in named {
+    if not reached.any(counts => mirror.is_near(counts)) {
+      at_least = max(mirror.capacity + 1, (mirror.counts.sum() - mine.sum()).abs())
+      stderr += left_out_as_short(mirror.name, at_least, max(2 * (at_least - 1), 1))
+    } else if mirror.is_right() {
+      known.push(mirror)
+    } else {
+      stderr += left_out_as_inconsistent(mirror.name)
+    }
+  }
+
+  var fetches = "", sends = ""
+  for slot, file in few_files {
+    if mine[slot] == 1 {
+      for mirror in known {
+        if mirror.counts[slot] == 0 { sends += "send {file} to {mirror.name}\n" }
+      }
+    } else if known.first_where(mirror => mirror.counts[slot] == 1) is some(holder) {
+      fetches += "fetch {file} from {holder.name}\n"
+    }
+  }
+
+  stdout = fetches + sends
+  exit_code: u8 = if stderr.contains("inconsistent") {
+    2
+  } else if stderr != "" {
+    3
+  } else if stdout != "" {
+    1
+  } else {
+    0
+  }
+
+  CommandResult { exit_code, stdout, stderr }
+}
+
+test "a plan agrees with plain lists, slips and all" (held: u8, drawn: DrawnMirrors)
+    with scenarios {
+  has_slips = each(false, true)
+  mine = List.filled_by(few_files.size, slot => (Int(held) >> slot) & 1)
+  with_tool(() => {
+    named = make_mirrors(mine, drawn, has_slips)
+    names = named.map(mirror => mirror.name).join(" ")
+    expect run_command("plan - {names} m0", input: list_of(files_counted(mine)))
+      == plain_plan(mine, named)
+  })
+}
+
+// `plan` is paused before each of its file operations in turn, while the list is rewritten.
+test "a list that's rewritten while it's read isn't planned for as a third list" with scenarios {
+  (earlier, later) = ("1\n2\n", each("10\n200\n", "100\n2\n"))
+  with_tool(() => {
+    make_summary("west", [2, 200], 4)
+    plans = [run_command("plan - west", input: earlier), run_command("plan - west", input: later)]
+    gave_up = refused("a.txt: it changed while plan was running, so nothing was listed. Try again")
+    for operation in 1..Int.max_value() {
+      write_file("a.txt", earlier)
+      (outcome, rewritten) = sim.pause_at_file_operation(
+        operation,
+        2s,
+        () => run_command("plan a.txt west"),
+        _ => write_file("a.txt", later),
+      )
+
+      expect plans.has(outcome) or (rewritten is not none and outcome == gave_up)
+      if rewritten is none { break }
+    }
+  })
+}
+
+test "a plan sees a summary as it was before an update or after it" with scenarios {
+  write = each(Use.rebuild, Use.add, Use.remove)
+  with_tool(() => {
+    expect_quiet("summarize a.txt -o a -c 2")
+    check_concurrent("plan a.txt a", write.arguments)
+  })
+}
