@@ -1,7 +1,8 @@
 # missing-files
 
 Finds exactly which files two mirrors lack, from a short summary of each. A summary of a million
-files that can recover 100 differences is 860 bytes.
+files that can recover 100 differences is 860 bytes. Given your own list and several mirrors'
+summaries, it plans what to fetch and send.
 
 ## Using it
 
@@ -48,8 +49,8 @@ input is taken as it comes.
 
 | Exit code | Meaning |
 |-|-|
-| 0 | It's done. For `compare`, the lists are the same |
-| 1 | The lists differ, and the differences were printed |
+| 0 | It's done. For `compare` and `plan`, the lists are the same |
+| 1 | The lists differ, and the differences or the plan were printed |
 | 2 | An argument, a list or a summary is bad, or a file couldn't be read or written |
 | 3 | The summaries are too short, so make longer ones or send the lists |
 | 102 | Memory ran out |
@@ -64,6 +65,49 @@ On four cores, summarizing a million files takes 0.2 s at capacity 100, and comp
 milliseconds. Both take about 2 s for 2,000 differences. Comparing grows with the square of the
 capacity, so if many thousands of files differ, send the lists.
 
+## Planning with several mirrors
+
+`plan` takes your own list, or `-` for standard input, and other mirrors' summaries in your order of
+preference. It changes no file.
+
+    $ seq 1 4 > mine.txt
+    $ seq 2 6 | missing-files summarize - -o west.summary --capacity 3
+    $ seq 3 7 | missing-files summarize - -o north.summary --capacity 2
+    $ missing-files plan mine.txt west.summary north.summary
+    fetch 5 from west.summary
+    fetch 6 from west.summary
+    fetch 7 from north.summary
+    send 1 to west.summary
+    send 1 to north.summary
+    send 2 to north.summary
+
+Each file that you lack is fetched from the first mirror that holds it, and each that you hold is
+sent to every mirror that lacks it.
+
+A mirror is *worked out* if it's within its own summary's capacity of your list, or of any mirror
+that's been worked out. Above, north differs from you by 5 files, but from west by only 2. So if
+you're far behind, one long summary lets you use the short ones of the mirrors near it.
+
+Any other mirror is left out, with a line on standard error, and the plan for the rest is still
+printed. The exit code is then 2 if any summary was unreadable, damaged or inconsistent, and 3 if
+they were only too short. After a slip with `add` or `remove`, a summary is left out, where `compare`
+might list the file wrongly. If your list is refused, or its file changes while the plan is being
+made, nothing is listed and the exit code is 2.
+
+This loop fetches the files, and adds each one that arrives to your list. Put your own way to reach
+a mirror in place of the `curl`. A plan that has lines never exits with 0, so don't join it to the
+loop with `&&`, or run it under `set -e`.
+
+    missing-files plan mine.txt west.summary north.summary > plan.txt
+    while read -r action file _ summary; do
+      [ "$action" = fetch ] || continue
+      curl -fsS -o "files/$file" "https://${summary%.summary}.example/files/$file" < /dev/null &&
+        echo "$file" >> mine.txt
+    done < plan.txt
+
+A plan for a million files and twenty summaries of capacity 100 takes about 0.4 s. Your list is
+summarized at the largest capacity among them, so one very long summary makes it slower.
+
 ## How it works
 
 A summary holds the number of files, and the product of `z - file` over them at capacity + 5 fixed
@@ -71,6 +115,10 @@ points `z`, modulo the prime 2^64 - 2^32 + 1 (src/summary.stet). Dividing two su
 files that they share. `compare` (src/reconcile.stet) fits a ratio of polynomials to all but four of
 the quotients (src/ratio.stet), tests it on all of them, including those four spare values, and
 factors its top and bottom (src/roots.stet). Their roots are the files that only one side has.
+
+`plan` compares each summary with one of your list. An answer gives that mirror's files, and so its
+summary at any capacity, which the remaining ones are then compared with (src/mirrors.stet). The
+lines come from how each mirror differs from your list (src/transfers.stet).
 
 ## What's proved, checked and tested
 
