@@ -21,7 +21,7 @@ pub fn parse(text: [u8]) -> List<FileNumber> {
   spec unended = lines[lines.size - 1]
   claim succeeds == (unended.is_empty() and every line in ended { is_readable(line) })
   claim if succeeds { text.is_empty() or text == "\u{feff}" or text.last() == '\n' }
-  claim if succeeds { result.all_distinct(file => file) }
+  claim if succeeds { result.is_sorted() and result.all_distinct(file => file) }
   claim if succeeds {
     every file: FileNumber { result.has(file) == lines.any(line => names(line, file)) }
   }
@@ -76,7 +76,7 @@ pub proof fn cut_invents_no_file(text: [u8], end: Int, file: FileNumber) {
 
 // A file that was counted twice would look like a difference from a mirror that has it once.
 pub fn without_repeats(take files: List<FileNumber>) -> List<FileNumber> {
-  claim result.all_distinct(file => file)
+  claim result.is_sorted() and result.all_distinct(file => file)
   claim every file: FileNumber { result.has(file) == (old files).has(file) }
 
   files.sort()
@@ -84,7 +84,10 @@ pub fn without_repeats(take files: List<FileNumber>) -> List<FileNumber> {
   files
 }
 
-// A binary search, for a list that's in rising order.
+// A binary search.
 pub fn has(files: [FileNumber], file: FileNumber) -> Bool {
+  proved require files.is_sorted()
+  claim result == files.has(file)
+
   files.get(files.partition_point(listed => listed < file)) == file
 }

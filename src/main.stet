@@ -263,6 +263,19 @@ fn listing(name: Str, files: [FileNumber]) -> Text {
 }
 
 fn plan(list: cli.FileOrDash, named: [cli.File]) -> u8 {
+  claim never uses files except [files.read]
+
+  // The plan is for all of the list that was read, and there's none if it's refused.
+  claim before file_list.parse(text) { io.Reader.read_all returned text }
+  claim before mirrors.work_out(listed, _) { file_list.parse returned listed }
+  claim before transfers.plan(listed, _) { file_list.parse returned listed }
+  claim before io.write_stdout(_) { transfers.plan returned _ }
+
+  // It prints the whole plan, and nothing else.
+  claim if succeeds {
+    any transfers.plan(_, known) returned made { io.printed() == plan_listing(made, known) }
+  }
+
   list_at_start = stat_of_list(list)
   mine = read_list(list, list_at_start, :plan)
   (peers, left_out) = survey(mine, named)
@@ -283,6 +296,8 @@ data LeftOut { place: Size, exit_code: u8, message: Text }
 // Returns the mirrors that were worked out and those that weren't, each in the order of their
 // names.
 fn survey(mine: [FileNumber], named: [cli.File]) -> (List<Peer>, List<LeftOut>) {
+  proved require mine.is_sorted(), mine.all_distinct(file => file)
+
   var summaries = List<Summary>(), places = List<Size>(), left_out = List<LeftOut>()
   for place, file in named {
     if named[..place].any(earlier => earlier.text() == file.text()) { continue }

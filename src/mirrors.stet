@@ -17,8 +17,10 @@ pub type Finding =
   | too_short(at_least: Size)  // It differs from my own list by at least this many files.
   | inconsistent
 
-// Returns a finding for each summary. My list has to be in rising order.
+// Returns a finding for each summary.
 pub fn work_out(mine: [FileNumber], summaries: [Summary]) -> List<Finding> {
+  proved require mine.is_sorted(), mine.all_distinct(file => file)
+
   longest = summaries.max_by(sent => sent.capacity()) else return []
   me = Known { differing: Set(), summary: summary.summarize(mine, longest.capacity()) }
   var findings = summaries.map(sent => me.examine(mine, sent))
@@ -48,6 +50,8 @@ fn Finding.known(self) -> Known? {
 
 // What can be told of another mirror from this one alone.
 fn Known.examine(self, mine: [FileNumber], sent: Summary) -> Finding {
+  proved require mine.is_sorted()
+
   found = reconcile.compare(@summary, sent) catch reason {
     return match reason {
       :too_short(at_least) => :too_short(at_least)
@@ -61,16 +65,22 @@ fn Known.examine(self, mine: [FileNumber], sent: Summary) -> Finding {
 
 // Summaries alone can't show that a file was added twice, or removed without being there.
 fn Known.contradicts(self, mine: [FileNumber], found: Differences) -> Bool {
+  proved require mine.is_sorted()
+
   found.first_lacks.any(file => @holds(mine, file))
     or found.second_lacks.any(file => not @holds(mine, file))
 }
 
 fn Known.holds(self, mine: [FileNumber], file: FileNumber) -> Bool {
+  proved require mine.is_sorted()
+
   file_list.has(mine, file) != @differing.has(file)
 }
 
 // The second mirror of a comparison in which this one was the first.
 fn Known.changed_by(self, found: Differences) -> Known {
+  proved require reconcile.rises(found.first_lacks), reconcile.rises(found.second_lacks)
+
   changed = Set.of(found.first_lacks + found.second_lacks)
   updated = @summary.with_files(found.first_lacks).without_files(found.second_lacks) catch _ {
     panic("a mirror loses only files that it holds, and its files fit in memory")

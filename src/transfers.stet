@@ -9,15 +9,66 @@ pub data Peer {
 
 pub data Transfer { file: FileNumber, peer: Size }  // The peer is given by its position.
 
-// Each list is in rising order of file, and then of peer.
 pub data Plan { fetches: List<Transfer>, sends: List<Transfer> }
 
-// My list has to be in rising order, and the peers in my order of preference.
+pub spec fn Peer.holds(self, mine: [FileNumber], file: FileNumber) -> Bool {
+  mine.has(file) != @differing.has(file)
+}
+
+// I lack the file, and this is the first peer that holds it.
+pub spec fn Transfer.is_due_fetch(self, mine: [FileNumber], peers: [Peer]) -> Bool {
+  not mine.has(@file)
+    and @peer < peers.size
+    and peers[@peer].holds(mine, @file)
+    and every earlier in 0..@peer { not peers[earlier].holds(mine, @file) }
+}
+
+pub spec fn Transfer.is_due_send(self, mine: [FileNumber], peers: [Peer]) -> Bool {
+  mine.has(@file) and @peer < peers.size and not peers[@peer].holds(mine, @file)
+}
+
+// By file and then by peer, with no repeats.
+pub spec fn are_in_order(moves: [Transfer]) -> Bool {
+  every i in 1..moves.size {
+    moves[i - 1].file < moves[i].file
+      or (moves[i - 1].file == moves[i].file and moves[i - 1].peer < moves[i].peer)
+  }
+}
+
+// The peers are in my order of preference.
 pub fn plan(mine: [FileNumber], peers: [Peer]) -> Plan {
+  proved require mine.is_sorted()
+  claim every fetch: Transfer { result.fetches.has(fetch) == fetch.is_due_fetch(mine, peers) }
+  claim every send: Transfer { result.sends.has(send) == send.is_due_send(mine, peers) }
+  claim are_in_order(result.fetches) and are_in_order(result.sends)
+
+  // I'm never told to fetch a file that I have, or to send one that I lack.
+  claim every fetch in result.fetches { not mine.has(fetch.file) }
+  claim every send in result.sends { mine.has(send.file) }
+
+  files = file_list.without_repeats(peers.flat_map(peer => peer.differing.keys()))
   var fetches = List<Transfer>(), sends = List<Transfer>()
-  for file in file_list.without_repeats(peers.flat_map(peer => peer.differing.keys())) {
+  for done, file in files {
+    invariant every fetch: Transfer {
+      fetches.has(fetch) == (fetch.is_due_fetch(mine, peers) and files[..done].has(fetch.file))
+    }
+
+    invariant every send: Transfer {
+      sends.has(send) == (send.is_due_send(mine, peers) and files[..done].has(send.file))
+    }
+
+    invariant are_in_order(fetches) and are_in_order(sends)
+
     if file_list.has(mine, file) {
       for at, peer in peers {
+        invariant every send: Transfer {
+          sends.has(send)
+            == (send.is_due_send(mine, peers)
+              and (files[..done].has(send.file) or (send.file == file and send.peer < at)))
+        }
+
+        invariant are_in_order(sends)
+
         if peer.differing.has(file) { sends.push(Transfer { file, peer: at }) }
       }
     } else if peers.find_where(peer => peer.differing.has(file)) is some(first) {
