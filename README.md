@@ -156,6 +156,24 @@ The first three are about summaries that were made from the two lists, or rightl
 proofs take std's claims as given, including those of its checksum, its binary format and its
 parallel loops.
 
+**Proved of `plan`**
+- Whatever the summaries hold, a plan never fetches a file that your list has, or sends one that it
+  lacks.
+- For the mirrors that it's given, a plan has exactly the fetches and sends that are described
+  above, each once, in order of file and then of mirror.
+- The files that are worked out for a mirror give its summary's count and all of its values,
+  including the spare ones, however many mirrors it was reached through. This rests on checks that
+  are made of every answer.
+- A rightly made summary that's within its capacity of your list is worked out exactly.
+- One that's within its capacity of a worked-out mirror is worked out too, in any order, and that
+  mirror gives the exact answer. That a farther mirror doesn't give a wrong one first rests on the
+  spare values, as is said below.
+- A mirror that's said to differ from your list by at least N files does, if its summary was rightly
+  made, and N is over its capacity.
+- It changes no file, and prints no plan if your list is refused.
+
+These don't say that `plan` always finishes, or never panics. That's only tested.
+
 **Checked on every comparison**
 - Giving each side the files that it's said to lack makes the summaries agree, in their counts and
   in every value that both have, including the spare ones. It's proved that the comparison returns
@@ -173,6 +191,10 @@ parallel loops.
   and `remove` make the right update, saving the summary that was worked out, the wording of each
   line and message, and which capacity is suggested. Generated runs of the commands are compared
   with two plain lists.
+- The rest of `plan`: matching each name to its summary, leaving out the mirrors that are out of
+  reach, which reason and advice each gets, the wording of its lines, its exit code, and noticing a
+  list that changes. Plans for generated chains of mirrors, some with slips, are compared with ones
+  from plain lists.
 - That a crash or a failing disk leaves the old summary or the new one, and that updates at the
   same time are all kept, even during a rebuild. The compiler checks that every write goes through
   std's `io.update`.

@@ -2,9 +2,12 @@
 //
 // Once a mirror's files are known, so is its summary at any capacity, however short the one that it
 // sent. It can then stand in for my list, for the mirrors that are nearer to it than to me.
+import ./field { prime }
 import ./file_list
-import ./reconcile { Differences }
-import ./summary { FileNumber, Summary }
+import ./reconcile { Differences, not_in }
+import ./summary { FileNumber, Summary, exact_value, first_point }
+
+part proofs/mirrors
 
 // A mirror whose files are known, or I myself.
 pub data Known {
@@ -17,16 +20,114 @@ pub type Finding =
   | too_short(at_least: Size)  // It differs from my own list by at least this many files.
   | inconsistent
 
+pub spec fn Known.files(self, mine: [FileNumber]) -> [FileNumber] {
+  claim every file: FileNumber { result.has(file) == (mine.has(file) != @differing.has(file)) }
+  claim if mine.all_distinct(file => file) { result.all_distinct(file => file) }
+
+  not_in(mine, @differing.keys()) + not_in(@differing.keys(), mine)
+}
+
+// The lemmas about comparing are for any list that a program can hold.
+pub const max_list_size = 1 << 48
+
+// The summary was rightly made from `truth`, which is within its capacity of `files`.
+pub spec fn is_within_reach(sent: Summary, truth: [FileNumber], files: [FileNumber]) -> Bool {
+  files.size <= max_list_size
+    and truth.all_distinct(file => file)
+    and sent.describes(truth)
+    and not_in(files, truth).size + not_in(truth, files).size <= sent.capacity()
+}
+
+pub spec fn Known.reaches(self, mine: [FileNumber], sent: Summary) -> Bool {
+  any truth: List<FileNumber> { is_within_reach(sent, truth, @files(mine)) }
+}
+
+// Any list that gives the summary differs from `files` by that many, which is over its capacity.
+pub spec fn is_true_refusal(sent: Summary, at_least: Int, files: [FileNumber]) -> Bool {
+  at_least > sent.capacity() and every truth: List<FileNumber> {
+    if truth.all_distinct(file => file) and sent.describes(truth) {
+      at_least <= not_in(files, truth).size + not_in(truth, files).size
+    }
+  }
+}
+
+pub spec fn Finding.is_exactly(self, mine: [FileNumber], truth: [FileNumber]) -> Bool {
+  self is :worked_out(known)
+    and every file: FileNumber { known.files(mine).has(file) == truth.has(file) }
+}
+
 // Returns a finding for each summary.
 pub fn work_out(mine: [FileNumber], summaries: [Summary]) -> List<Finding> {
   proved require mine.is_sorted(), mine.all_distinct(file => file)
+  claim result.size == summaries.size
+
+  // Whatever a summary holds, the files that are worked out give its count and every one of its
+  // values.
+  claim every at, sent in summaries {
+    if result[at] is :worked_out(known) { sent.describes(known.files(mine)) }
+  }
+
+  claim every at, sent in summaries {
+    every truth: List<FileNumber> {
+      if is_within_reach(sent, truth, mine) { result[at].is_exactly(mine, truth) }
+    }
+  }
+
+  // No mirror is left out that's within reach of one that was worked out, wherever each was named.
+  claim every at, sent in summaries {
+    every other in result {
+      if other is :worked_out(base) and base.reaches(mine, sent) { result[at] is :worked_out(_) }
+    }
+  }
+
+  claim every at, sent in summaries {
+    if result[at] is :too_short(at_least) { is_true_refusal(sent, at_least, mine) }
+  }
 
   longest = summaries.max_by(sent => sent.capacity()) else return []
   me = Known { differing: Set(), summary: summary.summarize(mine, longest.capacity()) }
+  prove me.files(mine) == mine
   var findings = summaries.map(sent => me.examine(mine, sent))
   var untried = findings.filter_map(finding => finding.known())
+  spec direct = findings
   while untried.pop() is some(base) {
+    invariant findings.size == summaries.size
+    invariant every i in 0..summaries.size { findings[i].follows(direct[i]) }
+    invariant every i in 0..summaries.size {
+      if findings[i] is :worked_out(known) { summaries[i].describes(known.files(mine)) }
+    }
+
+    invariant every known in untried { known.is_sound(mine, longest.capacity()) }
+    invariant every finding in findings {
+      if finding is :worked_out(known) and not untried.any(other => identical(other, known)) {
+        every i in 0..summaries.size {
+          findings[i] is :worked_out(_) or not known.reaches(mine, summaries[i])
+        }
+      }
+    }
+
     for at, sent in summaries {
+      invariant findings.size == summaries.size
+      invariant every i in 0..summaries.size { findings[i].follows(direct[i]) }
+      invariant every i in 0..summaries.size {
+        if findings[i] is :worked_out(known) { summaries[i].describes(known.files(mine)) }
+      }
+
+      invariant every known in untried { known.is_sound(mine, longest.capacity()) }
+      invariant every finding in findings {
+        if finding is :worked_out(known)
+            and not untried.any(other => identical(other, known))
+            and not identical(known, base) {
+          every i in 0..summaries.size {
+            findings[i] is :worked_out(_) or not known.reaches(mine, summaries[i])
+          }
+        }
+      }
+
+      invariant every i in 0..at {
+        findings[i] is :worked_out(_) or not base.reaches(mine, summaries[i])
+      }
+
       // An inconsistent one is tried again, since a coincidence can make a good summary look so
       // from too far away.
       if findings[at] is :worked_out(_) { continue }
@@ -50,8 +151,21 @@ fn Finding.known(self) -> Known? {
 
 // What can be told of another mirror from this one alone.
 fn Known.examine(self, mine: [FileNumber], sent: Summary) -> Finding {
-  proved require mine.is_sorted()
+  proved require mine.is_sorted(), mine.all_distinct(file => file)
+  proved require @summary.describes(@files(mine)), sent.capacity() <= @summary.capacity()
+  claim if result is :worked_out(known) {
+    sent.describes(known.files(mine)) and known.is_sound(mine, @summary.capacity())
+  }
 
+  claim every truth: List<FileNumber> {
+    if is_within_reach(sent, truth, @files(mine)) { result.is_exactly(mine, truth) }
+  }
+
+  claim if result is :too_short(at_least) and @files(mine).size <= max_list_size {
+    is_true_refusal(sent, at_least, @files(mine))
+  }
+
+  proof if @files(mine).size <= max_list_size { comparison_is_right(@files(mine), @summary, sent) }
   found = reconcile.compare(@summary, sent) catch reason {
     return match reason {
       :too_short(at_least) => :too_short(at_least)
@@ -60,12 +174,16 @@ fn Known.examine(self, mine: [FileNumber], sent: Summary) -> Finding {
   }
 
   if @contradicts(mine, found) { return :inconsistent }
-  :worked_out(@changed_by(found))
+  known = @changed_by(found)
+  proof summary_follows(@files(mine), found, known.files(mine), @summary, sent)
+  proof summary_follows(@files(mine), found, known.files(mine), @summary, known.summary)
+  :worked_out(known)
 }
 
 // Summaries alone can't show that a file was added twice, or removed without being there.
 fn Known.contradicts(self, mine: [FileNumber], found: Differences) -> Bool {
   proved require mine.is_sorted()
+  claim result == not suits(@files(mine), found)
 
   found.first_lacks.any(file => @holds(mine, file))
     or found.second_lacks.any(file => not @holds(mine, file))
@@ -80,6 +198,12 @@ fn Known.holds(self, mine: [FileNumber], file: FileNumber) -> Bool {
 // The second mirror of a comparison in which this one was the first.
 fn Known.changed_by(self, found: Differences) -> Known {
   proved require reconcile.rises(found.first_lacks), reconcile.rises(found.second_lacks)
+  claim result.summary.values.size == @summary.values.size
+    and evens_out(found, @summary, result.summary)
+  claim every file: FileNumber {
+    result.differing.has(file)
+      == (@differing.has(file) != (found.first_lacks.has(file) or found.second_lacks.has(file)))
+  }
 
   changed = Set.of(found.first_lacks + found.second_lacks)
   updated = @summary.with_files(found.first_lacks).without_files(found.second_lacks) catch _ {
