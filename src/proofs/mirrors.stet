@@ -87,8 +87,6 @@ proof fn value_follows(before: Int, gained: Int, after: Int, lost: Int, value: I
   require before * gained == after * lost, before % prime * gained % prime == value * lost % prime
   claim value == after % prime
 
-  field.product_of_remainders(before, gained, prime)
-  field.product_of_remainders(after, lost, prime)
   field.factor_cancels(value, after % prime, lost)
 }
 
