@@ -90,9 +90,9 @@ you're far behind, one long summary lets you use the short ones of the mirrors n
 
 Any other mirror is left out, with a line on standard error, and the plan for the rest is still
 printed. The exit code is then 2 if any summary was unreadable, damaged or inconsistent, and 3 if
-they were only too short. After a slip with `add` or `remove`, a summary is left out, where `compare`
-might list the file wrongly. If your list is refused, or its file changes while the plan is being
-made, nothing is listed and the exit code is 2.
+they were only too short. After a slip with `add` or `remove`, a summary is left out, where
+`compare` might list the file wrongly. If your list is refused, or its file changes while the plan
+is being made, nothing is listed and the exit code is 2.
 
 This loop fetches the files, and adds each one that arrives to your list. Put your own way to reach
 a mirror in place of the `curl`. A plan that has lines never exits with 0, so don't join it to the

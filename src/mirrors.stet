@@ -61,8 +61,7 @@ pub fn work_out(mine: [FileNumber], summaries: [Summary]) -> List<Finding> {
   proved require mine.is_sorted(), mine.all_distinct(file => file)
   claim result.size == summaries.size
 
-  // Whatever a summary holds, the files that are worked out give its count and every one of its
-  // values.
+  // Whatever a summary holds, the files that are worked out give its count and all of its values.
   claim every at, sent in summaries {
     if result[at] is :worked_out(known) { sent.describes(known.files(mine)) }
   }
@@ -91,39 +90,14 @@ pub fn work_out(mine: [FileNumber], summaries: [Summary]) -> List<Finding> {
   var untried = findings.filter_map(finding => finding.known())
   spec direct = findings
   while untried.pop() is some(base) {
-    invariant findings.size == summaries.size
-    invariant every i in 0..summaries.size { findings[i].follows(direct[i]) }
-    invariant every i in 0..summaries.size {
-      if findings[i] is :worked_out(known) { summaries[i].describes(known.files(mine)) }
-    }
-
+    invariant are_well_founded(findings, direct, mine, summaries)
     invariant every known in untried { known.is_sound(mine, longest.capacity()) }
-    invariant every finding in findings {
-      if finding is :worked_out(known) and not untried.any(other => identical(other, known)) {
-        every i in 0..summaries.size {
-          findings[i] is :worked_out(_) or not known.reaches(mine, summaries[i])
-        }
-      }
-    }
+    invariant are_exhausted(findings, untried, mine, summaries)
 
     for at, sent in summaries {
-      invariant findings.size == summaries.size
-      invariant every i in 0..summaries.size { findings[i].follows(direct[i]) }
-      invariant every i in 0..summaries.size {
-        if findings[i] is :worked_out(known) { summaries[i].describes(known.files(mine)) }
-      }
-
+      invariant are_well_founded(findings, direct, mine, summaries)
       invariant every known in untried { known.is_sound(mine, longest.capacity()) }
-      invariant every finding in findings {
-        if finding is :worked_out(known)
-            and not untried.any(other => identical(other, known))
-            and not identical(known, base) {
-          every i in 0..summaries.size {
-            findings[i] is :worked_out(_) or not known.reaches(mine, summaries[i])
-          }
-        }
-      }
-
+      invariant are_exhausted(findings, untried + [base], mine, summaries)
       invariant every i in 0..at {
         findings[i] is :worked_out(_) or not base.reaches(mine, summaries[i])
       }

@@ -39,6 +39,37 @@ spec fn Finding.follows(self, direct: Finding) -> Bool {
   if direct is :worked_out(_) or self is :too_short(_) { identical(self, direct) } else { true }
 }
 
+// `direct` has the findings from my own list alone.
+spec fn are_well_founded(
+  findings: [Finding],
+  direct: [Finding],
+  mine: [FileNumber],
+  summaries: [Summary],
+) -> Bool {
+  findings.size == summaries.size
+    and direct.size == summaries.size
+    and (every i in 0..summaries.size { findings[i].follows(direct[i]) })
+    and every i in 0..summaries.size {
+      if findings[i] is :worked_out(known) { summaries[i].describes(known.files(mine)) }
+    }
+}
+
+// Apart from the untried ones, no worked-out mirror can reach one that's still left out.
+spec fn are_exhausted(
+  findings: [Finding],
+  untried: [Known],
+  mine: [FileNumber],
+  summaries: [Summary],
+) -> Bool {
+  findings.size == summaries.size and every finding in findings {
+    if finding is :worked_out(known) and not untried.any(other => identical(other, known)) {
+      every i in 0..summaries.size {
+        findings[i] is :worked_out(_) or not known.reaches(mine, summaries[i])
+      }
+    }
+  }
+}
+
 proof fn comparison_is_right(files: [FileNumber], first: Summary, sent: Summary) {
   require files.all_distinct(file => file),
     first.describes(files),
