@@ -149,6 +149,8 @@ fn Known.examine(self, mine: [FileNumber], sent: Summary) -> Finding {
 
   if @contradicts(mine, found) { return :inconsistent }
   known = @changed_by(found)
+
+  // The new files give both the summary that was sent and the longer one that was just made.
   proof summary_follows(@files(mine), found, known.files(mine), @summary, sent)
   proof summary_follows(@files(mine), found, known.files(mine), @summary, known.summary)
   :worked_out(known)
