@@ -24,6 +24,9 @@ None.
 11. A rightly made summary that's within its capacity of my list, or of a mirror that's been worked
     out, is worked out exactly, in whatever order I name them.
 12. `plan` changes no file.
+13. I'm never told to fetch a file that I asked to skip.
+14. An empty list of files to skip gives just the plan, messages and exit code that I get without
+    `--skip`.
 
 These guard against accidents, and not against file numbers that are chosen to deceive.
 
@@ -43,9 +46,12 @@ These guard against accidents, and not against file numbers that are chosen to d
   that counts no files.
 - `add` and `remove` don't read the list. `remove` refuses to take away more files than the summary
   counts, but may take the last one.
-- `plan` lists nothing and exits with 2 if my list's file changes before the plan is ready.
+- `plan` lists nothing and exits with 2 if my list or the one given to `--skip` is unreadable or
+  refused, if either's file changes before the plan is ready, or if both are `-`.
+- `--skip` silently takes away fetches, and the exit code goes by the lines that are left. A skipped
+  file is sent only if my list has it, and mirrors are worked out from the files that I hold.
 - To `plan`, a name is repeated only if it's spelled the same, so `a` and `./a` are two mirrors.
 - `plan` leaves a mirror out only after trying it against my list and every mirror that's worked
   out. It's then called inconsistent if any of those tries found it so.
-- `plan` reports the mirrors that it left out before it prints the plan. If my list is refused, it
-  reports only that.
+- `plan` reports the mirrors that it left out before it prints the plan. If a list is refused, it
+  reports only that. My own list is read first.
