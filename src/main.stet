@@ -15,8 +15,8 @@ type Command =
   // summarize a list with one number on each line (--capacity up to 100000)
   | summarize(list: cli.FileOrDash, SummarizeOptions)
   | compare(first: cli.File, second: cli.File)  // list the files that each summary's mirror lacks
-  // list what to fetch and send, given my list and mirrors' summaries, best first
-  | plan(list: cli.FileOrDash, summary: SummaryFiles)
+  // list what to fetch and send, given my list and mirrors' summaries, best first (--skip DROPPED)
+  | plan(list: cli.FileOrDash, summary: SummaryFiles, PlanOptions)
   | add(summary: cli.File, numbers: FileNumbers)  // update a summary for files that weren't in it
   | remove(summary: cli.File, numbers: FileNumbers)  // update a summary for files that it has lost
   | info(summary: cli.File)  // show a summary's file count and capacity
@@ -33,8 +33,13 @@ data SummarizeOptions {
   capacity: NewCapacity = 100,  // the most differences that it can recover
 }
 
+data PlanOptions {
+  skip: cli.FileOrDash?,  // a list of files not to fetch
+}
+
 Command is cli.Cli
 SummarizeOptions is cli.Cli { out as "-o --out SUMMARY", capacity as "-c --capacity N" }
+PlanOptions is cli.Cli { skip as "--skip DROPPED" }
 
 // The first three are as in diff.
 const exit_ok: u8 = 0
@@ -74,7 +79,7 @@ fn run(command: Command) -> u8 {
   match command {
     :summarize(list, options) => summarize(list, options)
     :compare(first, second) => return compare(first, second)
-    :plan(list, named) => return plan(list, named)
+    :plan(list, named, options) => return plan(list, named, options.skip)
     :add(file, numbers) => update(file, held => held.with_files(file_list.without_repeats(numbers)))
     :remove(file, numbers) =>
       update(file, held => held.without_files(file_list.without_repeats(numbers)))
@@ -262,27 +267,36 @@ fn listing(name: Str, files: [FileNumber]) -> Text {
   files.map(file => "{shown} lacks {file}\n").join("")
 }
 
-fn plan(list: cli.FileOrDash, named: [cli.File]) -> u8 {
+fn plan(list: cli.FileOrDash, named: [cli.File], skip: cli.FileOrDash?) -> u8 {
   claim never uses files except [files.read]
 
   // The plan is for all of the list that was read, and there's none if it's refused.
   claim before file_list.parse(text) { io.Reader.read_all returned text }
   claim before mirrors.work_out(listed, _) { file_list.parse returned listed }
-  claim before transfers.plan(listed, _) { file_list.parse returned listed }
+  claim before transfers.plan(listed, _, _) { file_list.parse returned listed }
   claim before io.write_stdout(_) { transfers.plan returned _ }
 
   // It prints the whole plan, and nothing else.
   claim if succeeds {
-    any transfers.plan(_, known) returned made { io.printed() == plan_listing(made, known) }
+    any transfers.plan(_, known, _) returned made { io.printed() == plan_listing(made, known) }
+  }
+
+  if skip is some(skip_list) and skip_list.file() is none and list.file() is none {
+    fail Trouble { message: "LIST and DROPPED can't both be standard input" }
   }
 
   list_at_start = stat_of_list(list)
+  skip_at_start = if skip is some(skip_list) { stat_of_list(skip_list) } else { none }
   mine = read_list(list, list_at_start, :plan)
+  dropped = if skip is some(skip_list) { read_list(skip_list, skip_at_start, :plan) } else { [] }
   (peers, left_out) = survey(mine, named)
-  planned = transfers.plan(mine, peers)
+  planned = transfers.plan(mine, peers, dropped)
 
   // As in summarize, checking this late gives a slow writer the most time to show itself.
   if stat_of_list(list) != list_at_start { fail changed_meanwhile(name_of_list(list), :plan) }
+  if skip is some(skip_list) and stat_of_list(skip_list) != skip_at_start {
+    fail changed_meanwhile(name_of_list(skip_list), :plan)
+  }
 
   // These come first, so that they're still seen if the plan's reader stops early.
   for mirror in left_out { _ = report(mirror.exit_code, mirror.message) }

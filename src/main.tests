@@ -826,3 +826,69 @@ test "a plan sees a summary as it was before an update or after it" with scenari
     check_concurrent("plan a.txt a", write.arguments)
   })
 }
+
+// I dropped 7 and 8, which both mirrors hold. West also has 9, and lacks 1.
+fn with_dropped_files(scene: fn()) {
+  with_tool(() => {
+    write_file("mine.txt", "1\n2\n3\n")
+    write_file("dropped.txt", "8\n\n 7\r\n8\n")
+    write_file("none.txt", "")
+    make_summary("west", [2, 3, 7, 8, 9], 100)
+    make_summary("north", [1, 2, 3, 7, 8], 100)
+    scene()
+  })
+}
+
+test "skipped files aren't fetched, and the exit code goes by what's left" with scenarios {
+  with_dropped_files(() => {
+    expect run_command("plan mine.txt north west --skip dropped.txt")
+      == CommandResult { exit_code: 1, stdout: "fetch 9 from west\nsend 1 to west\n" }
+    expect_quiet("plan - north --skip dropped.txt", input: "3\n2\n1\n")
+  })
+}
+
+test "a skipped file is sent just if I hold it" with scenarios {
+  with_dropped_files(() => {
+    expect run_command("plan --skip - mine.txt north west", input: "1\n8\n") == CommandResult {
+      exit_code: 1,
+      stdout: "fetch 7 from north\nfetch 9 from west\nsend 1 to west\n",
+    }
+
+    expect_quiet("plan mine.txt north --skip -", input: "7\n8\n9\n")
+  })
+}
+
+test "skipping doesn't hide a mirror that's left out" with scenarios {
+  with_dropped_files(() => {
+    gone = refused("gone: no such file or folder")
+    expect run_command("plan mine.txt gone north --skip none.txt")
+      == CommandResult { ..gone, stdout: "fetch 7 from north\nfetch 8 from north\n" }
+    expect run_command("plan mine.txt gone north --skip dropped.txt") == gone
+
+    // The dropped files still take up a summary's capacity.
+    make_summary("north", [1, 2, 3, 7, 8], 1)
+    expect run_command("plan mine.txt north --skip dropped.txt")
+      == CommandResult { exit_code: 3, stderr: left_out_as_short("north", 2, 2) }
+  })
+}
+
+test "there's no plan without the whole list of files to skip" with scenarios {
+  with_dropped_files(() => {
+    write_file("short.txt", "7\n8")
+    expect run_command("plan mine.txt west --skip short.txt") == cut_short("short.txt", 2)
+    expect run_command("plan mine.txt west gone --skip -", input: "7\nx\n")
+      == refused("standard input: line 2: expected a file number from 0 to 9223372036854775807")
+    expect run_command("plan mine.txt west --skip nothing")
+      == refused("nothing: no such file or folder")
+    expect run_command("plan - west --skip -", input: "1\n2\n3\n")
+      == refused("LIST and DROPPED can't both be standard input")
+  })
+}
+
+test "the help shows --skip" with scenarios {
+  with_tool(() => {
+    for arguments in ["--help", "plan --help"] {
+      expect run_command(arguments).stdout.contains("--skip DROPPED")
+    }
+  })
+}

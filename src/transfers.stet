@@ -15,9 +15,15 @@ pub spec fn Peer.holds(self, mine: [FileNumber], file: FileNumber) -> Bool {
   mine.has(file) != @differing.has(file)
 }
 
-// I lack the file, and this is the first peer that holds it.
-pub spec fn Transfer.is_due_fetch(self, mine: [FileNumber], peers: [Peer]) -> Bool {
+// I lack the file and didn't drop it, and this is the first peer that holds it.
+pub spec fn Transfer.is_due_fetch(
+  self,
+  mine: [FileNumber],
+  peers: [Peer],
+  dropped: [FileNumber],
+) -> Bool {
   not mine.has(@file)
+    and not dropped.has(@file)
     and @peer < peers.size
     and peers[@peer].holds(mine, @file)
     and every earlier in 0..@peer { not peers[earlier].holds(mine, @file) }
@@ -35,22 +41,27 @@ pub spec fn are_in_order(moves: [Transfer]) -> Bool {
   }
 }
 
-// The peers are in my order of preference.
-pub fn plan(mine: [FileNumber], peers: [Peer]) -> Plan {
-  proved require mine.is_sorted()
-  claim every fetch: Transfer { result.fetches.has(fetch) == fetch.is_due_fetch(mine, peers) }
+// The peers are in my order of preference. The files that I dropped aren't fetched, but they don't
+// count as mine, since I couldn't send them.
+pub fn plan(mine: [FileNumber], peers: [Peer], dropped: [FileNumber]) -> Plan {
+  proved require mine.is_sorted(), dropped.is_sorted()
+  claim every fetch: Transfer {
+    result.fetches.has(fetch) == fetch.is_due_fetch(mine, peers, dropped)
+  }
+
   claim every send: Transfer { result.sends.has(send) == send.is_due_send(mine, peers) }
   claim are_in_order(result.fetches) and are_in_order(result.sends)
 
-  // I'm never told to fetch a file that I have, or to send one that I lack.
-  claim every fetch in result.fetches { not mine.has(fetch.file) }
+  // I'm never told to fetch a file that I have or dropped, or to send one that I lack.
+  claim every fetch in result.fetches { not mine.has(fetch.file) and not dropped.has(fetch.file) }
   claim every send in result.sends { mine.has(send.file) }
 
   files = file_list.without_repeats(peers.flat_map(peer => peer.differing.keys()))
   var fetches = List<Transfer>(), sends = List<Transfer>()
   for done, file in files {
     invariant every fetch: Transfer {
-      fetches.has(fetch) == (fetch.is_due_fetch(mine, peers) and files[..done].has(fetch.file))
+      fetches.has(fetch)
+        == (fetch.is_due_fetch(mine, peers, dropped) and files[..done].has(fetch.file))
     }
 
     invariant every send: Transfer {
@@ -71,7 +82,8 @@ pub fn plan(mine: [FileNumber], peers: [Peer]) -> Plan {
 
         if peer.differing.has(file) { sends.push(Transfer { file, peer: at }) }
       }
-    } else if peers.find_where(peer => peer.differing.has(file)) is some(first) {
+    } else if not file_list.has(dropped, file)
+        and peers.find_where(peer => peer.differing.has(file)) is some(first) {
       fetches.push(Transfer { file, peer: first })
     }
   }

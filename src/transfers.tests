@@ -9,7 +9,7 @@ fn pairs(moves: [Transfer]) -> List<(Int, Int)> { moves.map(move => (move.file, 
 
 test "a file is fetched from the first that holds it, and sent to all that lack it" {
   mine: List<FileNumber> = [1, 2, 10]
-  made = plan(mine, peers_holding([[100, 1, 2], [100, 9, 2], [9, 2, 10]], mine))
+  made = plan(mine, peers_holding([[100, 1, 2], [100, 9, 2], [9, 2, 10]], mine), [])
   expect pairs(made.fetches) == [(9, 1), (100, 0)]
   expect pairs(made.sends) == [(1, 1), (1, 2), (10, 0), (10, 1)]
 }
@@ -20,7 +20,7 @@ test "following a plan leaves nothing more to fetch, and every peer with my file
 ) {
   mine = file_list.without_repeats(listed.map(file => FileNumber(file)))
   var lists = others.map(held => held.map(file => FileNumber(file)))
-  made = plan(mine, peers_holding(lists, mine))
+  made = plan(mine, peers_holding(lists, mine), [])
   expect made.is_empty() == lists.all(held => Set.of(held) == Set.of(mine))
 
   var gathered = Set.of(mine)
