@@ -46,10 +46,11 @@ These guard against accidents, and not against file numbers that are chosen to d
   that counts no files.
 - `add` and `remove` don't read the list. `remove` refuses to take away more files than the summary
   counts, but may take the last one.
-- `plan` lists nothing and exits with 2 if my list or the one given to `--skip` is unreadable or
-  refused, if either's file changes before the plan is ready, or if both are `-`.
+- `plan` lists nothing and exits with 2 if my list or one given to `--skip` is unreadable or
+  refused, if its file changes before the plan is ready, or if more than one of them is `-`.
 - `--skip` silently takes away fetches, and the exit code goes by the lines that are left. A skipped
   file is sent only if my list has it, and mirrors are worked out from the files that I hold.
+- If `--skip` is given more than once, the files in all of its lists are skipped.
 - To `plan`, a name is repeated only if it's spelled the same, so `a` and `./a` are two mirrors.
 - `plan` leaves a mirror out only after trying it against my list and every mirror that's worked
   out. It's then called inconsistent if any of those tries found it so.

@@ -33,8 +33,9 @@ data SummarizeOptions {
   capacity: NewCapacity = 100,  // the most differences that it can recover
 }
 
+// If `skip` were an optional, std/cli would silently keep just the last --skip.
 data PlanOptions {
-  skip: cli.FileOrDash?,  // a list of files not to fetch
+  skip: List<cli.FileOrDash>,  // a list of files not to fetch
 }
 
 Command is cli.Cli
@@ -267,7 +268,7 @@ fn listing(name: Str, files: [FileNumber]) -> Text {
   files.map(file => "{shown} lacks {file}\n").join("")
 }
 
-fn plan(list: cli.FileOrDash, named: [cli.File], skip: cli.FileOrDash?) -> u8 {
+fn plan(list: cli.FileOrDash, named: [cli.File], skip_lists: [cli.FileOrDash]) -> u8 {
   claim never uses files except [files.read]
 
   // The plan is for all of the list that was read, and there's none if it's refused.
@@ -281,27 +282,35 @@ fn plan(list: cli.FileOrDash, named: [cli.File], skip: cli.FileOrDash?) -> u8 {
     any transfers.plan(_, known, _) returned made { io.printed() == plan_listing(made, known) }
   }
 
-  if skip is some(skip_list) and skip_list.file() is none and list.file() is none {
-    fail Trouble { message: "LIST and DROPPED can't both be standard input" }
+  if ([list] + skip_lists).count(source => source.file() is none) > 1 {
+    fail Trouble { message: "only one list can be read from standard input" }
   }
 
   list_at_start = stat_of_list(list)
-  skip_at_start = if skip is some(skip_list) { stat_of_list(skip_list) } else { none }
+  skip_lists_at_start = skip_lists.map(skip_list => stat_of_list(skip_list))
   mine = read_list(list, list_at_start, :plan)
-  dropped = if skip is some(skip_list) { read_list(skip_list, skip_at_start, :plan) } else { [] }
+  dropped = read_dropped(skip_lists, skip_lists_at_start)
   (peers, left_out) = survey(mine, named)
   planned = transfers.plan(mine, peers, dropped)
 
   // As in summarize, checking this late gives a slow writer the most time to show itself.
   if stat_of_list(list) != list_at_start { fail changed_meanwhile(name_of_list(list), :plan) }
-  if skip is some(skip_list) and stat_of_list(skip_list) != skip_at_start {
-    fail changed_meanwhile(name_of_list(skip_list), :plan)
+  for at, skip_list in skip_lists {
+    if stat_of_list(skip_list) != skip_lists_at_start[at] {
+      fail changed_meanwhile(name_of_list(skip_list), :plan)
+    }
   }
 
   // These come first, so that they're still seen if the plan's reader stops early.
   for mirror in left_out { _ = report(mirror.exit_code, mirror.message) }
   io.write_stdout(plan_listing(planned, peers))
   plan_exit_code(planned, left_out)
+}
+
+fn read_dropped(lists: [cli.FileOrDash], lists_at_start: [io.Stat?]) -> List<FileNumber> {
+  var dropped = List<FileNumber>()
+  for at, list in lists { dropped.append(read_list(list, lists_at_start[at], :plan)) }
+  file_list.without_repeats(dropped)
 }
 
 // A mirror that couldn't be worked out, and its place among those that were named.

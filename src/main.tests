@@ -880,8 +880,19 @@ test "there's no plan without the whole list of files to skip" with scenarios {
       == refused("standard input: line 2: expected a file number from 0 to 9223372036854775807")
     expect run_command("plan mine.txt west --skip nothing")
       == refused("nothing: no such file or folder")
-    expect run_command("plan - west --skip -", input: "1\n2\n3\n")
-      == refused("LIST and DROPPED can't both be standard input")
+    for arguments in ["plan - west --skip -", "plan mine.txt west --skip - --skip -"] {
+      expect run_command(arguments, input: "1\n2\n3\n")
+        == refused("only one list can be read from standard input")
+    }
+  })
+}
+
+test "a second --skip adds to the first" with scenarios {
+  with_dropped_files(() => {
+    write_file("broken.txt", "8\n")
+    expect_quiet("plan mine.txt north --skip broken.txt --skip - --skip none.txt", input: "7\n")
+    expect run_command("plan mine.txt north --skip nothing --skip dropped.txt")
+      == refused("nothing: no such file or folder")
   })
 }
 
