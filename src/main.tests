@@ -738,7 +738,7 @@ fn make_mirrors(mine: [Int], drawn: [Drawn], has_slips: Bool) -> List<Counted> {
 }
 
 // The rules of plan, on plain lists.
-fn plain_plan(mine: [Int], named: [Counted]) -> CommandResult {
+fn plain_plan(mine: [Int], named: [Counted], dropped: [Int]) -> CommandResult {
   var reached: List<List<Int>> = [copy mine]
   for _ in named {
     for mirror in named {
@@ -767,7 +767,7 @@ fn plain_plan(mine: [Int], named: [Counted]) -> CommandResult {
         if mirror.counts[slot] == 0 { sends += "send {file} to {mirror.name}\n" }
       }
     } else if known.first_where(mirror => mirror.counts[slot] == 1) is some(holder) {
-      fetches += "fetch {file} from {holder.name}\n"
+      if not dropped.has(file) { fetches += "fetch {file} from {holder.name}\n" }
     }
   }
 
@@ -785,16 +785,32 @@ fn plain_plan(mine: [Int], named: [Counted]) -> CommandResult {
   CommandResult { exit_code, stdout, stderr }
 }
 
-test "a plan agrees with plain lists, slips and all" (held: u8, drawn: DrawnMirrors)
-    with scenarios {
+test "a plan agrees with plain lists, slips and all" (
+  held: u8,
+  drawn: DrawnMirrors,
+  skipped: Changes,
+) with scenarios {
   has_slips = each(false, true)
   mine = List.filled_by(few_files.size, slot => (Int(held) >> slot) & 1)
   with_tool(() => {
     named = make_mirrors(mine, drawn, has_slips)
     names = named.map(mirror => mirror.name).join(" ")
-    expect run_command("plan - {names} m0", input: list_of(files_counted(mine)))
-      == plain_plan(mine, named)
+    input = list_of(files_counted(mine))
+    whole = run_command("plan - {names} m0", input: input)
+    expect whole == plain_plan(mine, named, [])
+
+    write_file("none.txt", "")
+    expect run_command("plan - {names} m0 --skip none.txt", input: input) == whole
+
+    dropped = skipped.map(slot => few_files[slot])
+    write_file("dropped.txt", list_of(dropped))
+    expect run_command("plan - {names} m0 --skip dropped.txt", input: input)
+      == plain_plan(mine, named, dropped)
   })
+}
+
+fn changed_during_plan(name: Str) -> CommandResult {
+  refused("{name}: it changed while plan was running, so nothing was listed. Try again")
 }
 
 // `plan` is paused before each of its file operations in turn, while the list is rewritten.
@@ -803,7 +819,7 @@ test "a list that's rewritten while it's read isn't planned for as a third list"
   with_tool(() => {
     make_summary("west", [2, 200], 4)
     plans = [run_command("plan - west", input: earlier), run_command("plan - west", input: later)]
-    gave_up = refused("a.txt: it changed while plan was running, so nothing was listed. Try again")
+    gave_up = changed_during_plan("a.txt")
     for operation in 1..Int.max_value() {
       write_file("a.txt", earlier)
       (outcome, rewritten) = sim.pause_at_file_operation(
@@ -893,6 +909,46 @@ test "a second --skip adds to the first" with scenarios {
     expect_quiet("plan mine.txt north --skip broken.txt --skip - --skip none.txt", input: "7\n")
     expect run_command("plan mine.txt north --skip nothing --skip dropped.txt")
       == refused("nothing: no such file or folder")
+  })
+}
+
+test "there's no plan if one list changes while another is awaited" with scenarios {
+  (arguments, changed) = each(
+    ("plan - west gone --skip dropped.txt", "dropped.txt"),
+    ("plan - west gone --skip dropped.txt --skip none.txt", "none.txt"),
+    ("plan mine.txt west gone --skip dropped.txt --skip -", "dropped.txt"),
+    ("plan mine.txt west gone --skip -", "mine.txt"),
+  )
+  with_dropped_files(() => {
+    planning = start_command(arguments)
+    planning.type_text("1\n2\n3\n")
+    _ = tasks.sleep(1s)
+    write_file(changed, "9\n")
+    planning.close_input()
+    expect planning.wait_for_exit(1s) == 2 and planning.stdout() == ""
+    expect planning.stderr() == changed_during_plan(changed).stderr
+  })
+}
+
+// The two lists are the same size, and a mix of them would skip 7 and 9, or just 8.
+test "files to skip that are rewritten while they're read aren't taken as a third list"
+    with scenarios {
+  (earlier, later) = ("7\n8\n", "8\n9\n")
+  with_dropped_files(() => {
+    plans = [earlier, later].map(input => run_command("plan mine.txt west --skip -", input: input))
+    for operation in 1..Int.max_value() {
+      write_file("dropped.txt", earlier)
+      (outcome, rewritten) = sim.pause_at_file_operation(
+        operation,
+        2s,
+        () => run_command("plan mine.txt west --skip dropped.txt"),
+        _ => write_file("dropped.txt", later),
+      )
+
+      expect plans.has(outcome)
+        or (rewritten is not none and outcome == changed_during_plan("dropped.txt"))
+      if rewritten is none { break }
+    }
   })
 }
 

@@ -38,3 +38,11 @@ test "following a plan leaves nothing more to fetch, and every peer with my file
     expect held.all(file => gathered.has(file)) and mine.all(file => held.has(file))
   }
 }
+
+test "dropping files takes away their fetches, and changes nothing else" {
+  mine: List<FileNumber> = [1, 2]
+  peers = peers_holding([[2, 7, 8], [1, 6, 7, 8, 9]], mine)
+  made = plan(mine, peers, [1, 7, 9, 50])
+  expect pairs(made.fetches) == [(6, 1), (8, 0)]
+  expect pairs(made.sends) == [(1, 0), (2, 1)]
+}
