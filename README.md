@@ -49,7 +49,7 @@ input is taken as it comes.
 
 | Exit code | Meaning |
 |-|-|
-| 0 | It's done. For `compare` and `plan`, the lists are the same |
+| 0 | It's done. For `compare`, the lists are the same. For `plan`, there's nothing to fetch or send |
 | 1 | The lists differ, and the differences or the plan were printed |
 | 2 | An argument, a list or a summary is bad, or a file couldn't be read or written |
 | 3 | The summaries are too short, so make longer ones or send the lists |
@@ -107,6 +107,25 @@ loop with `&&`, or run it under `set -e`.
 
 A plan for a million files and twenty summaries of capacity 100 takes about 0.4 s. Your list is
 summarized at the largest capacity among them, so one very long summary makes it slower.
+
+### Skipping files that you dropped
+
+Keep the files that you deleted on purpose in a second list, and give it to `--skip`:
+
+    $ printf '5\n7\n' > dropped.txt
+    $ missing-files plan mine.txt west.summary north.summary --skip dropped.txt
+    fetch 6 from west.summary
+    send 1 to west.summary
+    send 1 to north.summary
+    send 2 to north.summary
+
+Their fetches are silently left off, so the exit code is 0 if no line is left and no mirror was left
+out. A file that's in both lists is one that you hold, and is still sent. The files that you dropped
+are still differences from the mirrors that hold them, so a summary's capacity has to cover them.
+
+The second list is read as yours is, and may be empty. If it's unreadable or refused, or its file
+changes while the plan is being made, nothing is listed and the exit code is 2. You can repeat
+`--skip` for more lists. Only one list, counting your own, can be `-`.
 
 ## How it works
 

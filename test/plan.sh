@@ -36,6 +36,22 @@ test "$code" = 2
 diff expected out
 test "$(wc -l < err)" = 2
 
+# Of a million files to skip, I hold half, and those are still sent.
+seq 1999999 -2 1 > dropped.txt
+awk '$1 == "send" || $2 % 2 == 0' expected > expected.skipping
+code=0
+"$PROGRAM" plan mine.txt $names --skip dropped.txt > out 2> err || code=$?
+test "$code" = 1
+diff expected.skipping out
+test ! -s err
+
+# A folder isn't taken for an empty list of files to skip.
+code=0
+"$PROGRAM" plan mine.txt $names --skip folder > out 2> err || code=$?
+test "$code" = 2
+test ! -s out
+grep -q '^missing-files: folder: ' err
+
 # A plan that couldn't be written is trouble.
 if [ -w /dev/full ]; then
   code=0
