@@ -178,6 +178,8 @@ parallel loops.
 **Proved of `plan`**
 - Whatever the summaries hold, a plan never fetches a file that your list has, or sends one that it
   lacks.
+- It never fetches a file that's in a list given to `--skip`. Skipping takes away no other fetch,
+  and changes no send.
 - For the mirrors that it's given, a plan has exactly the fetches and sends that are described
   above, each once, in order of file and then of mirror.
 - The files that are worked out for a mirror give its summary's count and all of its values,
@@ -189,7 +191,7 @@ parallel loops.
   spare values, as is said below.
 - A mirror that's said to differ from your list by at least N files does, if its summary was rightly
   made, and N is over its capacity.
-- It changes no file, and prints no plan if your list is refused.
+- It changes no file, and prints no plan if your list, or one given to `--skip`, is refused.
 
 These don't say that `plan` always finishes, or never panics. That's only tested.
 
@@ -211,9 +213,10 @@ These don't say that `plan` always finishes, or never panics. That's only tested
   line and message, and which capacity is suggested. Generated runs of the commands are compared
   with two plain lists.
 - The rest of `plan`: matching each name to its summary, leaving out the mirrors that are out of
-  reach, which reason and advice each gets, the wording of its lines, its exit code, and noticing a
-  list that changes. Plans for generated chains of mirrors, some with slips, are compared with ones
-  from plain lists.
+  reach, which reason and advice each gets, the wording of its lines, its exit code, refusing a
+  second `-`, and noticing a list that changes. Plans for generated chains of mirrors, some with
+  slips, are compared with ones from plain lists, with and without `--skip`. An empty list to skip
+  has to give the same lines, messages and exit code as no `--skip`.
 - That a crash or a failing disk leaves the old summary or the new one, and that updates at the
   same time are all kept, even during a rebuild. The compiler checks that every write goes through
   std's `io.update`.

@@ -154,6 +154,8 @@ fn read_list(
   list_at_start: io.Stat?,
   command: ListCommand,
 ) -> List<FileNumber> {
+  claim if succeeds { file_list.parse returned result }
+
   name = name_of_list(list)
   contents = io.reader_or_stdin(list.path()).read_all()
   file_list.parse(contents) catch e {
@@ -273,9 +275,18 @@ fn plan(list: cli.FileOrDash, named: [cli.File], skip_lists: [cli.FileOrDash]) -
 
   // The plan is for all of the list that was read, and there's none if it's refused.
   claim before file_list.parse(text) { io.Reader.read_all returned text }
-  claim before mirrors.work_out(listed, _) { file_list.parse returned listed }
-  claim before transfers.plan(listed, _, _) { file_list.parse returned listed }
+  claim before mirrors.work_out(listed, _) {
+    file_list.parse returned listed and read_list(list) returned listed
+  }
+
+  claim before transfers.plan(listed, _, _) {
+    file_list.parse returned listed and read_list(list) returned listed
+  }
+
   claim before io.write_stdout(_) { transfers.plan returned _ }
+
+  // It skips just the files in the lists to skip, and there's no plan if one of those is refused.
+  claim before transfers.plan(_, _, skipped) { read_dropped(skip_lists) returned skipped }
 
   // It prints the whole plan, and nothing else.
   claim if succeeds {
@@ -308,6 +319,16 @@ fn plan(list: cli.FileOrDash, named: [cli.File], skip_lists: [cli.FileOrDash]) -
 }
 
 fn read_dropped(lists: [cli.FileOrDash], lists_at_start: [io.Stat?]) -> List<FileNumber> {
+  claim if succeeds {
+    every list in lists { read_list(list) returned _ }
+  }
+
+  claim if succeeds {
+    every file: FileNumber {
+      result.has(file) == any read_list returned files { files.has(file) }
+    }
+  }
+
   var dropped = List<FileNumber>()
   for at, list in lists { dropped.append(read_list(list, lists_at_start[at], :plan)) }
   file_list.without_repeats(dropped)
