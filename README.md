@@ -154,8 +154,8 @@ lines come from how each mirror differs from your list (src/transfers.stet).
   memory lasts. The proof doesn't say how soon.
 - `compare` prints nothing of an answer until it has one. Each side's missing files are then sent to
   be printed under that side's name. It chooses exit code 0 for an empty answer, 1 for any other,
-  and 3 just when the summaries are too short. Making a line for each file, and exiting with the
-  code that was chosen, are only tested.
+  and 3 just when it finds the summaries too short. Making a line for each file, and exiting with
+  the code that was chosen, are only tested.
 - A list is read as exactly the numbers on its lines, each of them once. It's refused just when a
   line is neither blank nor a file number, or has no line feed after it, and the first such line is
   the one that's reported. `summarize` then writes nothing.
@@ -176,24 +176,28 @@ proofs take std's claims as given, including those of its checksum, its binary f
 parallel loops.
 
 **Proved of `plan`**
-- Whatever the summaries hold, a plan never fetches a file that your list has, or sends one that it
-  lacks.
-- It never fetches a file that's in a list given to `--skip`. Skipping takes away no other fetch,
-  and changes no send.
-- For the mirrors that it's given, a plan has exactly the fetches and sends that are described
-  above, each once, in order of file and then of mirror.
-- The files that are worked out for a mirror give its summary's count and all of its values,
-  including the spare ones, however many mirrors it was reached through. This rests on checks that
-  are made of every answer.
+
+`plan` changes no file, and prints no plan if your list, or one given to `--skip`, is refused.
+
+Its first step works out which files each mirror holds:
 - A rightly made summary that's within its capacity of your list is worked out exactly.
-- One that's within its capacity of a worked-out mirror is worked out too, in any order, and that
-  mirror gives the exact answer. That a farther mirror doesn't give a wrong one first rests on the
-  spare values, as is said below.
+- One that's within its capacity of a worked-out mirror is worked out too, in whatever order you
+  name them. That answer is exact, unless a farther mirror gives a wrong one first, by the unlikely
+  coincidence that's described under "Only tested".
+- The files that are worked out for a mirror match its summary's count and all of its values,
+  including the spare ones. This is checked on every answer, and one that fails isn't used.
 - A mirror that's said to differ from your list by at least N files does, if its summary was rightly
   made, and N is over its capacity.
-- It changes no file, and prints no plan if your list, or one given to `--skip`, is refused.
 
-These don't say that `plan` always finishes, or never panics. That's only tested.
+Its second step chooses what to fetch and send:
+- Whatever the summaries hold, it never chooses to fetch a file that's in your list or in a list to
+  skip, or to send one that your list lacks.
+- Going by the files that it's told each mirror holds, it chooses exactly the fetches and sends
+  that are described above, each once, in order of file and then of mirror. Skipping takes away no
+  other fetch, and changes no send.
+
+Handing each mirror's files from the first step to the second is only tested. So is printing the
+right line for each fetch and send, and that `plan` always finishes without a panic.
 
 **Checked on every comparison**
 - Giving each side the files that it's said to lack makes the summaries agree, in their counts and
