@@ -40,6 +40,8 @@ These guard against accidents, and not against file numbers that are chosen to d
 - A capacity of 0 only tests whether two lists are the same.
 - A capacity over 100,000 is refused before the list is read. A saved summary opens and can be
   updated, whatever its capacity.
+- A file is known not to be a summary by its first nine bytes, and is called damaged if it has the
+  first four. One that has all nine is read whole, and so is a list.
 - `summarize` replaces a summary or an empty file, and refuses to overwrite anything else. A damaged
   summary counts as one as long as its first nine bytes are whole.
 - A list with no files may make a new summary, or replace an empty file, a damaged summary or one

@@ -47,6 +47,9 @@ If the list's file or the summary changes while `summarize` is running, what it 
 out of date. So it saves nothing and exits with 2, and you can run it again. A list on standard
 input is taken as it comes.
 
+A file that's named as a summary, but doesn't begin as one does, is refused without being read
+whole, so it can be any size. A summary that's only read can come through a pipe.
+
 | Exit code | Meaning |
 |-|-|
 | 0 | It's done. For `compare`, the lists are the same. For `plan`, there's nothing to fetch or send |
@@ -226,6 +229,7 @@ right line for each fetch and send, and that `plan` always finishes without a pa
   std's `io.update`.
 - That `summarize` doesn't overwrite other files or wipe a summary with an empty list, and notices a
   list that changes while it runs.
+- That every command treats a huge file that doesn't begin as a summary just as it does a small one.
 
 **Not checked**
 - A list has no count or checksum. One that's cut just after a line feed, or has a changed digit, is

@@ -108,13 +108,14 @@ fn summarize(list: cli.FileOrDash, options: SummarizeOptions) {
   list_at_start = stat_of_list(list)
   name = name_of_list(list)
   files = read_list(list, list_at_start, :summarize)
+  if refusal_of_saved(options.out) is not none { fail not_replaced(options.out) }
   encoded = summary_file.encode(summary.summarize(files, options.capacity))
   io.update(options.out.path(), existing => {
-    // A slip such as naming the list as the output mustn't destroy it.
+    // A slip such as naming the list as the output mustn't destroy it, even if it's only just come.
     if existing is some(saved)
         and not saved.is_empty()
         and not summary_file.begins_as_summary(saved) {
-      fail Trouble { message: "{options.out.text()}: it isn't a summary, so it wasn't replaced" }
+      fail not_replaced(options.out)
     }
 
     if io.stat(options.out.path()) != out_at_start {
@@ -135,6 +136,10 @@ fn summarize(list: cli.FileOrDash, options: SummarizeOptions) {
 
     encoded
   })
+}
+
+fn not_replaced(out: cli.File) -> Trouble {
+  Trouble { message: "{out.text()}: it isn't a summary, so it wasn't replaced" }
 }
 
 // A damaged summary has no count to go by.
@@ -393,6 +398,7 @@ fn plan_exit_code(planned: Plan, left_out: [LeftOut]) -> u8 {
 }
 
 fn update(file: cli.File, change: pure fn(Summary) -> Summary fails summary.UpdateError) {
+  if refusal_of_saved(file) is some(reason) { fail unreadable(file.text(), reason) }
   io.update(file.path(), existing => {
     saved = existing else fail io.error(file.path(), :missing)
     changed = change(decode(file.text(), saved)) catch summary.UpdateError(error) {
@@ -408,8 +414,31 @@ fn show_info(file: cli.File) {
   io.write_stdout("files: {shown.file_count}\ncapacity: {shown.capacity()}\n")
 }
 
-fn load(file: cli.File) -> Summary { decode(file.text(), io.reader(file.path()).read_all()) }
+fn load(file: cli.File) -> Summary {
+  var reader = io.reader(file.path())
+  if early_refusal(edit reader) is some(reason) { fail unreadable(file.text(), reason) }
+  decode(file.text(), reader.read_all())
+}
+
+// A file that isn't a summary may be huge, so this only peeks at its first bytes.
+fn early_refusal(edit reader: io.Reader) -> summary_file.Unreadable? {
+  _ = reader.fill(summary_file.beginning_size)
+  summary_file.early_refusal(reader.buffered())
+}
+
+// `io.update` reads a file whole, so this comes before it. It leaves a missing or empty file to
+// that, and also a pipe, which might never be written to.
+fn refusal_of_saved(file: cli.File) -> summary_file.Unreadable? {
+  stat = try io.stat(file.path())
+  if stat.kind is not :file or stat.size == 0 { return none }
+  var reader = io.reader(file.path())
+  early_refusal(edit reader)
+}
 
 fn decode(name: Str, saved: [u8]) -> Summary {
-  summary_file.decode(saved) catch e { fail Trouble { message: "{name}: {e.message}" } }
+  summary_file.decode(saved) catch reason { fail unreadable(name, reason) }
+}
+
+fn unreadable(name: Str, reason: summary_file.Unreadable) -> Trouble {
+  Trouble { message: "{name}: {reason.message}" }
 }

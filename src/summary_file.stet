@@ -8,6 +8,9 @@ const marker = "MFSS"
 const record_header: [u8; 5] = [0x82, 0x7c, 0x78, 0x29, 0xed]  // Two fields, and their names.
 const checksum_size = 4
 
+// This many bytes show whether a file is a summary.
+pub const beginning_size = marker.size + record_header.size
+
 pub table Unreadable | message: Str {
   not_a_summary      | "it isn't a summary"
   damaged            | "the summary is damaged or incomplete"
@@ -22,6 +25,12 @@ pub fn encode(summary: Summary) -> List<u8> {
 // it needs the header of a Summary's record too, which isn't valid UTF-8.
 pub fn begins_as_summary(saved: [u8]) -> Bool {
   saved.strip_prefix(marker) is some(body) and body.starts_with(record_header)
+}
+
+// Why a file with these first bytes can't be read, whatever the rest of it holds.
+pub fn early_refusal(beginning: [u8]) -> Unreadable? {
+  if begins_as_summary(beginning) { return none }
+  if beginning.starts_with(marker) { :damaged } else { :not_a_summary }
 }
 
 pub fn decode(saved: [u8]) -> Summary {

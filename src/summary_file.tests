@@ -28,6 +28,18 @@ test "a summary that's cut short or extended is refused" {
 
 expect decode("1\n2\n3\n") fails :not_a_summary
 
+test "no summary is refused for its first bytes, whatever its size" {
+  made = Summary { ..summarize([7], each(0, 200, 70_000)), file_count: each(0, 1000, 1 << 56) }
+  expect early_refusal(encode(made)[..beginning_size]) is none
+}
+
+test "a refusal by the first bytes is the one that the whole file gets" (rest: List<u8>) {
+  saved = concat([encode(summarize([], 0))[..each(0..=beginning_size)], rest])
+  if early_refusal(saved.first_items(beginning_size)) is some(reason) {
+    expect decode(saved) fails Unreadable(whole) and whole == reason
+  }
+}
+
 // This has a Summary's fields without its rules, as a faulty sender might write them.
 data Unchecked is bytes.Bytes { file_count: Int, values: List<u64> }
 
