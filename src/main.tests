@@ -959,3 +959,58 @@ test "the help shows --skip" with scenarios {
     }
   })
 }
+
+// I hold files 1 to 4 and west holds 2 to 7, of which I dropped 5 and 7.
+fn with_two_dropped_lists(scene: fn()) {
+  with_tool(() => {
+    write_file("mine.txt", "1\n2\n3\n4\n")
+    write_file("dropped/a.txt", "5\n")
+    write_file("dropped/b.txt", "7\n")
+    make_summary("west.summary", [2, 3, 4, 5, 6, 7], 100)
+    scene()
+  })
+}
+
+fn list_as_summary(name: Str) -> CommandResult {
+  refused("{name}: it's a list, and not a summary. Each list to skip needs its own --skip")
+}
+
+test "a second list after one --skip isn't taken for a mirror" with scenarios {
+  with_two_dropped_lists(() => {
+    expect run_command("plan mine.txt west.summary --skip dropped/a.txt dropped/b.txt")
+      == list_as_summary("dropped/b.txt")
+    expect run_command("plan mine.txt west.summary --skip dropped/a.txt --skip dropped/b.txt")
+      == CommandResult {
+        exit_code: 1,
+        stdout: "fetch 6 from west.summary\nsend 1 to west.summary\n",
+      }
+  })
+}
+
+test "a list is told from another bad summary by its first line" with scenarios {
+  with_two_dropped_lists(() => {
+    write_file("odd.txt", "\u{feff}\r\n 6 \r\nseven\r\n")
+    expect run_command("plan mine.txt odd.txt west.summary") == list_as_summary("odd.txt")
+
+    write_file("page.summary", "404 Not Found\n7\n")
+    write_file("empty.summary", "")
+    expect run_command("plan mine.txt page.summary empty.summary west.summary --skip dropped/a.txt")
+      == CommandResult {
+        exit_code: 2,
+        stdout: "fetch 6 from west.summary\nfetch 7 from west.summary\nsend 1 to west.summary\n",
+        stderr: "missing-files: page.summary: it isn't a summary\n"
+          + "missing-files: empty.summary: it isn't a summary\n",
+      }
+  })
+}
+
+test "only the first list that's named as a summary is reported, after my own lists"
+    with scenarios {
+  with_two_dropped_lists(() => {
+    expect run_command("plan mine.txt gone dropped/b.txt west.summary dropped/a.txt")
+      == list_as_summary("dropped/b.txt")
+    expect run_command("plan - dropped/b.txt", input: "1") == cut_short("standard input", 1)
+    expect run_command("plan mine.txt dropped/b.txt --skip gone")
+      == refused("gone: no such file or folder")
+  })
+}
