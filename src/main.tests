@@ -1014,3 +1014,47 @@ test "only the first list that's named as a summary is reported, after my own li
       == refused("gone: no such file or folder")
   })
 }
+
+// The long ones take more than one read.
+table Piece   | text: Str             | times: Size {
+  line_feed   | "\n"                  | 1
+  spaces      | " \t\r\u{c}"          | 1
+  blank_lines | " \r\n"               | 2000
+  zeros       | "0"                   | 5000
+  digit       | "7"                   | 1
+  largest     | "9223372036854775807" | 1
+  too_large   | "9223372036854775808" | 1
+  byte_order  | "\u{feff}"            | 1
+  sign        | "+"                   | 1
+  marker      | "MFSS"                | 1
+}
+
+type Pieces = List<Piece> where it.size <= 5
+
+// Whether its first line that isn't blank would be read as a file, in a list of its own.
+fn is_plainly_a_list(text: Str) -> Bool {
+  line = text.trim_prefix("\u{feff}").split('\n').first_where(each_line => each_line.trim() != "")
+    else return false
+  files = file_list.parse("\n{line}\n") catch _ { return false }
+  files.size == 1
+}
+
+test "wherever a file is named as a summary, it stops the plan just if it's a list" (
+  pieces: Pieces,
+  place: u8,
+  has_skip: Bool,
+) with scenarios {
+  text = pieces.map(piece => piece.text.repeat(piece.times)).join("")
+  var names: List<Text> = ["gone", "west.summary"]
+  names.insert(Int(place) % 3, "other")
+  arguments = "plan mine.txt {names.join(" ")}{if has_skip { " --skip dropped/a.txt" } else { "" }}"
+  with_two_dropped_lists(() => {
+    write_file("other", if text.starts_with("MFSS") { "MFSS" } else { "" })
+    left_out = run_command(arguments)
+    expect left_out.stdout.contains("fetch 7 from west.summary")
+
+    write_file("other", text)
+    expect run_command(arguments)
+      == if is_plainly_a_list(text) { list_as_summary("other") } else { left_out }
+  })
+}
