@@ -27,6 +27,7 @@ None.
 13. I'm never told to fetch a file that I asked to skip.
 14. An empty list of files to skip gives just the plan, messages and exit code that I get without
     `--skip`.
+15. When a list is named as a summary, a plan lists nothing.
 
 These guard against accidents, and not against file numbers that are chosen to deceive.
 
@@ -57,4 +58,6 @@ These guard against accidents, and not against file numbers that are chosen to d
 - `plan` leaves a mirror out only after trying it against my list and every mirror that's worked
   out. It's then called inconsistent if any of those tries found it so.
 - `plan` reports the mirrors that it left out before it prints the plan. If a list is refused, it
-  reports only that. My own list is read first.
+  reports only that. My own list is read first, then those to skip, and then the summaries.
+- A file that's named as a summary counts as a list even if its first number has no line feed after
+  it. To find that number, `plan` reads any amount of blank space or leading zeros, but keeps none.

@@ -130,6 +130,11 @@ The second list is read as yours is, and may be empty. If it's unreadable or ref
 changes while the plan is being made, nothing is listed and the exit code is 2. You can repeat
 `--skip` for more lists. Only one list, counting your own, can be `-`.
 
+Each list needs its own `--skip`, so `--skip dropped/*.txt` names all but the first as summaries.
+With or without `--skip`, a file that's named as a summary counts as a list if its first line that
+isn't blank is a file number. `plan` then names the first such file, lists nothing and exits with 2.
+Any other bad summary, even an empty one, is only left out.
+
 ## How it works
 
 A summary holds the number of files, and the product of `z - file` over them at capacity + 5 fixed

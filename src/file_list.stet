@@ -74,6 +74,40 @@ pub proof fn cut_invents_no_file(text: [u8], end: Int, file: FileNumber) {
   }
 }
 
+// What's been read of the first line that isn't blank.
+type FirstLine = blank | digits(FileNumber) | digits_and_spaces
+
+// Whether the first line that isn't blank is a file number, even if it has no line feed. That line
+// may be huge, so none of it is kept. The first chunk has to have all of any byte-order mark.
+pub fn begins_as_list<E>(next_chunk: fn() -> List<u8>? fails E) -> Bool {
+  var line = FirstLine.blank, is_first = true
+  while next_chunk() is some(chunk) {
+    body = if is_first { chunk.strip_prefix("\u{feff}") else chunk[..] } else { chunk[..] }
+    is_first = false
+    for byte in body {
+      if byte == '\n' and line != :blank { return true }
+      line = line.followed_by(byte) else return false
+    }
+  }
+
+  line != :blank
+}
+
+// This is none once the line can't be a file number.
+fn FirstLine.followed_by(self, byte: u8) -> FirstLine? {
+  if byte.is_space() {
+    return if self == :blank { :blank } else { :digits_and_spaces }
+  }
+
+  so_far = match self {
+    :blank => 0
+    :digits(number) => number
+    :digits_and_spaces => return none
+  }
+
+  :digits(try (try so_far.checked_mul(10)).checked_add(try byte.to_digit(10)))
+}
+
 // A file that was counted twice would look like a difference from a mirror that has it once.
 pub fn without_repeats(take files: List<FileNumber>) -> List<FileNumber> {
   claim result.is_sorted() and result.all_distinct(file => file)

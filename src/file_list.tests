@@ -24,3 +24,19 @@ test "a search finds just the files that are listed" (files: List<FileNumber>, o
   expect files.all(file => has(rising, file))
   expect has(rising, other) == files.has(other)
 }
+
+fn begins_as_list_in_chunks(text: Str, size: Int) -> Bool {
+  var chunks = text.bytes.chunks(size).map(chunk => copy chunk).reversed()
+  begins_as_list(() => chunks.pop())
+}
+
+test "a list is known by its first line, however it's divided" {
+  size = each(3, 4, 100)
+  for text in ["7", "7 \r", "\u{feff}0\nx", "\n\t\r\n 007 \r\nx", "09223372036854775807\n"] {
+    expect begins_as_list_in_chunks(text, size)
+  }
+
+  for text in ["", "\u{feff}\n", "   \u{feff}7\n", "7 7\n", "x\n7\n", "9223372036854775808\n"] {
+    expect not begins_as_list_in_chunks(text, size)
+  }
+}

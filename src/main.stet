@@ -293,6 +293,9 @@ fn plan(list: cli.FileOrDash, named: [cli.File], skip_lists: [cli.FileOrDash]) -
   // It skips just the files in the lists to skip, and there's no plan if one of those is refused.
   claim before transfers.plan(_, _, skipped) { read_dropped(skip_lists) returned skipped }
 
+  // Nor is there one if a file that's named as a summary is found to be a list.
+  claim before io.write_stdout(_) { not file_list.begins_as_list returned true }
+
   // It prints the whole plan, and nothing else.
   claim if succeeds {
     any transfers.plan(_, known, _) returned made { io.printed() == plan_listing(made, known) }
@@ -350,8 +353,13 @@ fn survey(mine: [FileNumber], named: [cli.File]) -> (List<Peer>, List<LeftOut>) 
   var summaries = List<Summary>(), places = List<Size>(), left_out = List<LeftOut>()
   for place, file in named {
     if named[..place].any(earlier => earlier.text() == file.text()) { continue }
-    loaded = load(file) catch e {
+    loaded = load_mirror(file) catch e {
       message = match e {
+        // Its files may be ones that I dropped, so a plan without it could fetch them.
+        NamedList(_) => fail Trouble {
+          message: "{file.text()}: it's a list, and not a summary. "
+            + "Each list to skip needs its own --skip",
+        }
         Trouble(trouble) => trouble.message
         io.Error(error) => error.unquoted()
       }
@@ -417,6 +425,19 @@ fn show_info(file: cli.File) {
 fn load(file: cli.File) -> Summary {
   var reader = io.reader(file.path())
   if early_refusal(edit reader) is some(reason) { fail unreadable(file.text(), reason) }
+  decode(file.text(), reader.read_all())
+}
+
+data NamedList {}
+
+// As `load`, but it tells a list from anything else that isn't a summary.
+fn load_mirror(file: cli.File) -> Summary {
+  var reader = io.reader(file.path())
+  if early_refusal(edit reader) is some(reason) {
+    if file_list.begins_as_list(() => reader.next()) { fail NamedList {} }
+    fail unreadable(file.text(), reason)
+  }
+
   decode(file.text(), reader.read_all())
 }
 

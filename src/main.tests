@@ -650,14 +650,15 @@ test "a mirror's slip doesn't have me fetch a file that I hold" with scenarios {
 test "each summary that can't be read is reported once, in my order" with scenarios {
   with_three_mirrors(() => {
     write_file("cut", "MFSS")
-    expect run_command("plan - gone south cut north a.txt gone", input: "2\n3\n20\n100\n")
+    write_file("notes", "mirrors\n")
+    expect run_command("plan - gone south cut north notes gone", input: "2\n3\n20\n100\n")
       == CommandResult {
         exit_code: 2,
         stdout: "fetch 9 from north\n",
         stderr: "missing-files: gone: no such file or folder\n"
           + left_out_as_short("south", 4, 6)
           + "missing-files: cut: the summary is damaged or incomplete\n"
-          + "missing-files: a.txt: it isn't a summary\n",
+          + "missing-files: notes: it isn't a summary\n",
       }
 
     expect run_command("plan mine.txt gone") == refused("gone: no such file or folder")
