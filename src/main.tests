@@ -1059,3 +1059,14 @@ test "wherever a file is named as a summary, it stops the plan just if it's a li
       == if is_plainly_a_list(text) { list_as_summary("other") } else { left_out }
   })
 }
+
+fn stdin_twice() -> CommandResult { refused("only one list can be read from standard input") }
+
+test "standard input isn't read for two lists under two names" with scenarios {
+  (arguments, input) = each(
+    ("plan - west.summary --skip /dev/stdin", "1\n2\n3\n4\n"),
+    ("plan /dev/stdin west.summary --skip -", "5\n"),
+    ("plan mine.txt west.summary --skip - --skip /dev/fd/0", "5\n"),
+  )
+  with_two_dropped_lists(() => { expect run_command(arguments, input: input) == stdin_twice() })
+}
