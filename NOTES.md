@@ -1,7 +1,9 @@
 # Notes
 
 ## Open questions
-None.
+- Should other ways to name one pipe for two lists be refused? Only `-`, `/dev/stdin` and
+  `/dev/fd/0` count as standard input. With `/proc/self/fd/0`, or a link to one of those, the second
+  list is silently empty.
 
 ## Rules that must always hold
 1. If our lists differ by no more files than the summaries' capacity, I'm told exactly which files
@@ -27,7 +29,8 @@ None.
 13. I'm never told to fetch a file that I asked to skip.
 14. An empty list of files to skip gives just the plan, messages and exit code that I get without
     `--skip`.
-15. When a list is named as a summary, a plan lists nothing.
+15. When a list is named as a summary, or standard input is named for two lists, a plan lists
+    nothing.
 
 These guard against accidents, and not against file numbers that are chosen to deceive.
 
@@ -50,7 +53,7 @@ These guard against accidents, and not against file numbers that are chosen to d
 - `add` and `remove` don't read the list. `remove` refuses to take away more files than the summary
   counts, but may take the last one.
 - `plan` lists nothing and exits with 2 if my list or one given to `--skip` is unreadable or
-  refused, if its file changes before the plan is ready, or if more than one of them is `-`.
+  refused, if its file changes before the plan is ready, or if more than one is standard input.
 - `--skip` silently takes away fetches, and the exit code goes by the lines that are left. A skipped
   file is sent only if my list has it, and mirrors are worked out from the files that I hold.
 - If `--skip` is given more than once, the files in all of its lists are skipped.

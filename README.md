@@ -128,7 +128,9 @@ are still differences from the mirrors that hold them, so a summary's capacity h
 
 The second list is read as yours is, and may be empty. If it's unreadable or refused, or its file
 changes while the plan is being made, nothing is listed and the exit code is 2. You can repeat
-`--skip` for more lists. Only one list, counting your own, can be `-`.
+`--skip` for more lists. Only one list, counting your own, can be standard input, or nothing is
+listed and the exit code is 2. The names that count are `-`, `/dev/stdin` and `/dev/fd/0`, spelled
+just so.
 
 Each list needs its own `--skip`, so `--skip dropped/*.txt` names all but the first as summaries.
 With or without `--skip`, a file that's named as a summary counts as a list if its first line that
@@ -225,10 +227,11 @@ right line for each fetch and send, and that `plan` always finishes without a pa
   line and message, and which capacity is suggested. Generated runs of the commands are compared
   with two plain lists.
 - The rest of `plan`: matching each name to its summary, leaving out the mirrors that are out of
-  reach, which reason and advice each gets, the wording of its lines, its exit code, refusing a
-  second `-`, and noticing a list that changes. Plans for generated chains of mirrors, some with
-  slips, are compared with ones from plain lists, with and without `--skip`. An empty list to skip
-  has to give the same lines, messages and exit code as no `--skip`.
+  reach, which reason and advice each gets, the wording of its lines, its exit code, refusing
+  standard input for a second list, telling a list from a summary, and noticing a list that changes.
+  Plans for generated chains of mirrors, some with slips, are compared with ones from plain lists,
+  with and without `--skip`. An empty list to skip has to give the same lines, messages and exit
+  code as no `--skip`.
 - That a crash or a failing disk leaves the old summary or the new one, and that updates at the
   same time are all kept, even during a rebuild. The compiler checks that every write goes through
   std's `io.update`.

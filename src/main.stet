@@ -301,7 +301,7 @@ fn plan(list: cli.FileOrDash, named: [cli.File], skip_lists: [cli.FileOrDash]) -
     any transfers.plan(_, known, _) returned made { io.printed() == plan_listing(made, known) }
   }
 
-  if ([list] + skip_lists).count(source => source.file() is none) > 1 {
+  if ([list] + skip_lists).count(source => is_standard_input(source)) > 1 {
     fail Trouble { message: "only one list can be read from standard input" }
   }
 
@@ -324,6 +324,10 @@ fn plan(list: cli.FileOrDash, named: [cli.File], skip_lists: [cli.FileOrDash]) -
   for mirror in left_out { _ = report(mirror.exit_code, mirror.message) }
   io.write_stdout(plan_listing(planned, peers))
   plan_exit_code(planned, left_out)
+}
+
+fn is_standard_input(list: cli.FileOrDash) -> Bool {
+  list.file() is none or list.text() is "/dev/stdin" | "/dev/fd/0"
 }
 
 fn read_dropped(lists: [cli.FileOrDash], lists_at_start: [io.Stat?]) -> List<FileNumber> {
