@@ -1,0 +1,45 @@
+#!/bin/sh
+# Plans with long summaries, each against plans that do the same job and were never slow. It goes by
+# processor time, so that a slow or busy machine makes no difference.
+set -eu
+
+# Runs `plan mine.txt` on the other arguments, saves its output in $1.out, $1.err and $1.exit, and
+# prints the milliseconds that it took.
+timed_plan() (
+  name=$1
+  shift
+  code=0
+  "$PROGRAM" plan mine.txt "$@" > "$name.out" 2> "$name.err" || code=$?
+  echo "$code" > "$name.exit"
+  times > "$name.times"
+  awk -F '[ms]' 'NR == 2 { printf "%d\n", ($1 * 60 + $2) * 1000 }' "$name.times"
+)
+
+# The 100 ms are for the clock's ticks.
+expect_at_most_twice() {
+  test "$2" -le $((2 * $3 + 100)) || { echo "$1: took $2 ms, against $3 ms"; exit 1; }
+}
+
+# The mirror `far` has slipped. It should add just its own time and its own message to a plan.
+expect_slip_costs_once() {
+  near_time=$(timed_plan near m*.summary)
+  far_time=$(timed_plan far far)
+  grep -q inconsistent far.err
+  for order in 'far m*.summary' 'm*.summary far'; do
+    both_time=$(timed_plan both $order)
+    expect_at_most_twice "$1, $order" "$both_time" $((near_time + far_time))
+    diff near.out both.out
+    diff far.err both.err
+    diff far.exit both.exit
+  done
+}
+
+seq 1 2000 > mine.txt
+
+for n in $(seq 1 19); do
+  { cat mine.txt; echo $((9000 + n)); } | "$PROGRAM" summarize - -o "m$n.summary"
+done
+
+seq 1 1200 | "$PROGRAM" summarize - -o far --capacity 1598
+"$PROGRAM" add far 7
+expect_slip_costs_once 'a mirror that added a file twice'
