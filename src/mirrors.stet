@@ -2,8 +2,12 @@
 //
 // Once a mirror's files are known, so is its summary at any capacity, however short the one that it
 // sent. It can then stand in for my list, for the mirrors that are nearer to it than to me.
+//
+// Factoring a large ratio is slow. So once that's been done for a summary, the outcome is used for
+// every other mirror that would only give the same.
 import ./field { prime }
 import ./file_list
+import ./ratio { Ratio }
 import ./reconcile { Differences, not_in }
 import ./summary { FileNumber, Summary, exact_value, first_point }
 
@@ -19,6 +23,9 @@ pub type Finding =
   | worked_out(Known)
   | too_short(at_least: Size)  // It differs from my own list by at least this many files.
   | inconsistent
+
+// A comparison of a known mirror with a summary that wasn't too short for it.
+data Trial { from: Known, fitted: Ratio, finding: Finding }
 
 pub spec fn Known.files(self, mine: [FileNumber]) -> [FileNumber] {
   claim every file: FileNumber { result.has(file) == (mine.has(file) != @differing.has(file)) }
@@ -86,8 +93,14 @@ pub fn work_out(mine: [FileNumber], summaries: [Summary]) -> List<Finding> {
   longest = summaries.max_by(sent => sent.capacity()) else return []
   me = Known { differing: Set(), summary: summary.summarize(mine, longest.capacity()) }
   prove me.files(mine) == mine
-  var findings = summaries.map(sent => me.examine(mine, sent))
-  var untried = findings.filter_map(finding => finding.known())
+  var findings = List<Finding>(), untried = List<Known>()
+  var trials = List.filled<Trial?>(summaries.size, none)
+  for at, sent in summaries {
+    finding = me.examine(mine, sent, edit trials[at])
+    if finding is :worked_out(known) { untried.push(known) }
+    findings.push(finding)
+  }
+
   spec direct = findings
   while untried.pop() is some(base) {
     invariant are_well_founded(findings, direct, mine, summaries)
@@ -105,7 +118,7 @@ pub fn work_out(mine: [FileNumber], summaries: [Summary]) -> List<Finding> {
       // An inconsistent one is tried again, since a coincidence can make a good summary look so
       // from too far away.
       if findings[at] is :worked_out(_) { continue }
-      match base.examine(mine, sent) {
+      match base.examine(mine, sent, edit trials[at]) {
         :worked_out(known) => {
           untried.push(known)
           findings[at] = :worked_out(known)
@@ -119,12 +132,9 @@ pub fn work_out(mine: [FileNumber], summaries: [Summary]) -> List<Finding> {
   findings
 }
 
-fn Finding.known(self) -> Known? {
-  if self is :worked_out(known) { known } else { none }
-}
-
-// What can be told of another mirror from this one alone.
-fn Known.examine(self, mine: [FileNumber], sent: Summary) -> Finding {
+// What can be told of another mirror from this one alone. `kept` has that summary's latest trial,
+// for as long as it's left out.
+fn Known.examine(self, mine: [FileNumber], sent: Summary, edit kept: Trial?) -> Finding {
   proved require mine.is_sorted(), mine.all_distinct(file => file)
   proved require @summary.describes(@files(mine)), sent.capacity() <= @summary.capacity()
   claim if result is :worked_out(known) {
@@ -139,14 +149,34 @@ fn Known.examine(self, mine: [FileNumber], sent: Summary) -> Finding {
     is_true_refusal(sent, at_least, @files(mine))
   }
 
-  proof if @files(mine).size <= max_list_size { comparison_is_right(@files(mine), @summary, sent) }
-  found = reconcile.compare(@summary, sent) catch reason {
-    return match reason {
-      :too_short(at_least) => :too_short(at_least)
-      :inconsistent => :inconsistent
-    }
-  }
+  if kept is some(earlier) and earlier.stands_for(self, mine, sent) { return earlier.finding }
+  fitted = reconcile.fit(@summary, sent) catch short { return :too_short(short.at_least) }
+  finding = @conclude(mine, sent, fitted)
+  kept = if finding is :worked_out(_) { none } else { Trial { from: self, fitted, finding } }
+  finding
+}
 
+// Whether the summary is within its capacity of `base` too, going by the ratio. A comparison with
+// `base` would then find the same ratio, apart from the files in which the two mirrors differ.
+fn Trial.stands_for(self, base: Known, mine: [FileNumber], sent: Summary) -> Bool {
+  proved require mine.is_sorted()
+
+  changed = in_just_one(@from.differing, base.differing).keys()
+  lost = changed.filter(file => @from.holds(mine, file))
+  gained = changed.filter(file => not @from.holds(mine, file))
+  canceled = lost.count(file => @fitted.top.at(u64(file)) == 0)
+    + gained.count(file => @fitted.bottom.at(u64(file)) == 0)
+  only_base = @fitted.top.degree() + gained.size - canceled
+  only_sent = @fitted.bottom.degree() + lost.size - canceled
+  only_base + only_sent <= sent.capacity()
+    and only_base - only_sent == base.summary.file_count - sent.file_count
+}
+
+// What a ratio that was fitted to this mirror and a summary says of that summary's mirror.
+fn Known.conclude(self, mine: [FileNumber], sent: Summary, fitted: Ratio) -> Finding {
+  proved require mine.is_sorted()
+
+  found = reconcile.factor(fitted, @summary, sent) catch _ { return :inconsistent }
   if @contradicts(mine, found) { return :inconsistent }
   known = @changed_by(found)
 
@@ -186,8 +216,9 @@ fn Known.changed_by(self, found: Differences) -> Known {
     panic("a mirror loses only files that it holds, and its files fit in memory")
   }
 
-  Known {
-    differing: @differing.difference(changed).union(changed.difference(@differing)),
-    summary: updated,
-  }
+  Known { differing: in_just_one(@differing, changed), summary: updated }
+}
+
+fn in_just_one(a: Set<FileNumber>, b: Set<FileNumber>) -> Set<FileNumber> {
+  a.difference(b).union(b.difference(a))
 }

@@ -1,5 +1,9 @@
 import ./summary { summarize }
 
+fn Finding.known(self) -> Known? {
+  if self is :worked_out(known) { known } else { none }
+}
+
 fn run_of(first: FileNumber, size: Size) -> List<FileNumber> {
   List.filled_by(size, index => FileNumber(first + index))
 }
@@ -80,4 +84,32 @@ test "an arbitrary summary is worked out only as files that give it" (
     held = differing(mine, known.differing.keys()).keys()
     expect summarize(held, summaries[at].capacity()) == summaries[at]
   }
+}
+
+type FewFiles = Set<Slot>
+type Slot = Int where 0 <= it < 6
+
+fn files_of(slots: FewFiles) -> List<FileNumber> { slots.map(slot => FileNumber(slot)).sorted() }
+
+// `again` and `unheld` are slips, unless the summary happens to lack or hold those files.
+test "a trial stands for just the mirrors that would give the same finding" (
+  lists: [FewFiles; 4],
+  again: Slot?,
+  unheld: Slot?,
+) {
+  (mine, capacity) = (files_of(lists[0]), each(1, 3, 5))
+  [from, base] = [lists[1], lists[2]].map(slots => Known {
+    differing: differing(mine, files_of(slots)),
+    summary: summarize(files_of(slots), 5),
+  }) else panic("there are two")
+
+  var sent = summarize(files_of(lists[3]), capacity)
+  if again is some(file) { sent = sent.with_files([file]) }
+  if unheld is some(file) and sent.file_count > 0 { sent = sent.without_files([file]) }
+
+  fitted = reconcile.fit(from.summary, sent) catch _ { return }
+  trial = Trial { from, fitted, finding: from.conclude(mine, sent, fitted) }
+  var untouched: Trial? = none
+  expect trial.stands_for(base, mine, sent)
+    == (base.examine(mine, sent, edit untouched) == trial.finding)
 }

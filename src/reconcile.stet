@@ -5,7 +5,7 @@
 // that only the second holds.
 import ./field { Element, congruent, prime }
 import ./polynomial { Polynomial, product_at }
-import ./ratio { Factored, Sample }
+import ./ratio { Factored, Ratio, Sample }
 import ./roots
 import ./summary {
   FileNumber, Summary, exact_value, first_point, spare_checks, value_at, values_beyond_capacity,
@@ -19,6 +19,8 @@ pub data Differences { first_lacks: List<FileNumber>, second_lacks: List<FileNum
 pub type Withheld =
   | too_short(at_least: Size)  // At least this many files differ, which is over the capacity.
   | inconsistent  // A ratio passes the checks, but no two lists of files could give it.
+
+pub data TooShort { at_least: Size }
 
 pub fn compare(first: Summary, second: Summary) -> Differences {
   claim if succeeds { result.explains(first, second) }
@@ -43,9 +45,15 @@ pub fn compare(first: Summary, second: Summary) -> Differences {
   claim never panics
   claim terminates
 
+  fitted = fit(first, second) catch short { fail Withheld.too_short(short.at_least) }
+  factor(fitted, first, second)
+}
+
+// The first half of a comparison finds a ratio that gives all the values that both summaries have.
+pub fn fit(first: Summary, second: Summary) -> Ratio {
   capacity = min(first.capacity(), second.capacity())
   surplus = first.file_count - second.file_count
-  if surplus.abs() > capacity { fail Withheld.too_short(surplus.abs()) }
+  if surplus.abs() > capacity { fail TooShort { at_least: surplus.abs() } }
 
   // The top's degree is the bottom's plus the surplus, and together they're within the capacity.
   samples = quotients(first, second)
@@ -62,7 +70,7 @@ pub fn compare(first: Summary, second: Summary) -> Differences {
   }
 
   // The spare values are the real test, but rescaling may have moved the ratio off the others.
-  if not samples.all(sample => fitted.matches(sample)) { fail Withheld.too_short(capacity + 1) }
+  if not samples.all(sample => fitted.matches(sample)) { fail TooShort { at_least: capacity + 1 } }
   prove every truth: Differences {
     if truth.accounts_for(first, second) { not is_just_over(truth.count(), first, second) }
   } by {
@@ -70,9 +78,14 @@ pub fn compare(first: Summary, second: Summary) -> Differences {
     ratio.has_true_roots(fitted, truth.factored(), samples)
   }
 
+  fitted
+}
+
+// The second half takes far longer, if many files differ.
+pub fn factor(fitted: Ratio, first: Summary, second: Summary) -> Differences {
   found = Differences { first_lacks: files_in(fitted.bottom), second_lacks: files_in(fitted.top) }
   prove every truth: Differences {
-    if truth.accounts_for(first, second) and truth.count() <= capacity {
+    if truth.accounts_for(first, second) and truth.count() <= shared_capacity(first, second) {
       found.explains(first, second)
     }
   } by {
