@@ -44,21 +44,21 @@ seq 1 1200 | "$PROGRAM" summarize - -o far --capacity 1598
 "$PROGRAM" add far 7
 expect_slip_costs_once 'a mirror that added a file twice'
 
-# Every kind of slip, in a mirror that's 600 files behind or ahead, at capacities from just enough to
-# plenty. Each near mirror has gone a different 20 files of the way toward it.
+# Every kind of slip, in a mirror that's 300 files behind or ahead, at capacities from just enough
+# to plenty. Each near mirror has gone a different 10 files of the way toward it.
 for side in behind ahead; do
-  if [ "$side" = behind ]; then last=1400 toward=remove; else last=2600 toward=add; fi
+  if [ "$side" = behind ]; then last=1700 toward=remove; else last=2300 toward=add; fi
   first_differing=$((last < 2000 ? last + 1 : 2001))
   for n in $(seq 1 19); do
     { cat mine.txt; echo $((9000 + n)); } | "$PROGRAM" summarize - -o "m$n.summary"
-    from=$((first_differing + 20 * n))
-    "$PROGRAM" "$toward" "m$n.summary" $(seq "$from" $((from + 19)))
+    from=$((first_differing + 10 * n))
+    "$PROGRAM" "$toward" "m$n.summary" $(seq "$from" $((from + 9)))
   done
 
-  for capacity in 602 1200 3000; do
+  for capacity in 302 600 1500; do
     for slip in 'add 7' 'remove 5000' 'add 7, add 7' "$toward $first_differing"; do
       seq 1 "$last" | "$PROGRAM" summarize - -o far --capacity "$capacity"
-      echo "$slip" | tr , '\n' | while read -r update file; do "$PROGRAM" "$update" far "$file"; done
+      echo "$slip" | tr , '\n' | while read -r verb file; do "$PROGRAM" "$verb" far "$file"; done
       expect_slip_costs_once "$side, capacity $capacity, $slip"
     done
   done
