@@ -63,3 +63,31 @@ for side in behind ahead; do
     done
   done
 done
+
+# Makes the mirror $1 from the list on standard input. It has a summary of capacity $2 in long/, and
+# one of capacity $3 in short/.
+make_mirror() {
+  cat > list.txt
+  "$PROGRAM" summarize list.txt -o "long/$1" --capacity "$2"
+  "$PROGRAM" summarize list.txt -o "short/$1" --capacity "$3"
+}
+
+# The short summaries are enough, so the long ones should give the same plan about as soon.
+expect_length_costs_little() {
+  what=$1
+  shift
+  short_time=$(cd short; timed_plan ../short "$@")
+  long_time=$(cd long; timed_plan ../long "$@")
+  expect_at_most_twice "$what" "$long_time" "$short_time"
+  test "$(cat long.exit)" = 1
+  diff short.out long.out
+}
+
+mkdir long short
+cp mine.txt long
+cp mine.txt short
+
+for n in $(seq 1 20); do
+  { seq 1 2600; echo $((9000 + n)); } | make_mirror "$n" 1200 $((n == 1 ? 1200 : 100))
+done
+expect_length_costs_little 'twenty long summaries' $(seq 1 20)
