@@ -91,3 +91,24 @@ for n in $(seq 1 20); do
   { seq 1 2600; echo $((9000 + n)); } | make_mirror "$n" 1200 $((n == 1 ? 1200 : 100))
 done
 expect_length_costs_little 'twenty long summaries' $(seq 1 20)
+
+# Three groups of mirrors are 300 files ahead, behind, or half of each, and are named in turn. Each
+# mirror has one file of its own, or many. With a bridge, they're within reach of it and not of me.
+for own in 1 20; do
+  for bridge in 0 400; do
+    seq 3001 $((3000 + bridge)) > bridged.txt
+    cat mine.txt bridged.txt | make_mirror bridge 400 400
+    for n in $(seq 0 17); do
+      case $((n % 3)) in
+        0) seq 1 2300 ;;
+        1) seq 1 1700 ;;
+        2) seq 151 2150 ;;
+      esac > group.txt
+      seq $((9000 + own * n)) $((9000 + own * n + own - 1)) |
+        cat - group.txt bridged.txt | make_mirror "$n" 600 $((n < 3 ? 600 : 100))
+    done
+
+    expect_length_costs_little "$own of their own, bridge $bridge first" bridge $(seq 0 17)
+    expect_length_costs_little "$own of their own, bridge $bridge last" $(seq 17 -1 0) bridge
+  done
+done
