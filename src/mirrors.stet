@@ -3,8 +3,9 @@
 // Once a mirror's files are known, so is its summary at any capacity, however short the one that it
 // sent. It can then stand in for my list, for the mirrors that are nearer to it than to me.
 //
-// Factoring a large ratio is slow. So once that's been done for a summary, the outcome is used for
-// every other mirror that would only give the same.
+// Factoring a large ratio is slow. So a summary is first compared with the mirrors that may be
+// nearest to it, and one comparison's outcome is used for every mirror that would only give the
+// same.
 import ./field { prime }
 import ./file_list
 import ./ratio { Ratio }
@@ -94,10 +95,16 @@ pub fn work_out(mine: [FileNumber], summaries: [Summary]) -> List<Finding> {
   me = Known { differing: Set(), summary: summary.summarize(mine, longest.capacity()) }
   prove me.files(mine) == mine
   var findings = List<Finding>(), untried = List<Known>()
+
+  // A trial holds copies of long summaries, so it's dropped once its mirror is worked out.
   var trials = List.filled<Trial?>(summaries.size, none)
   for at, sent in summaries {
-    finding = me.examine(mine, sent, edit trials[at])
-    if finding is :worked_out(known) { untried.push(known) }
+    finding = me.examine(mine, sent, untried, edit trials[at])
+    if finding is :worked_out(known) {
+      untried.push(known)
+      trials[at] = none
+    }
+
     findings.push(finding)
   }
 
@@ -107,6 +114,7 @@ pub fn work_out(mine: [FileNumber], summaries: [Summary]) -> List<Finding> {
     invariant every known in untried { known.is_sound(mine, longest.capacity()) }
     invariant are_exhausted(findings, untried, mine, summaries)
 
+    first_new = untried.size
     for at, sent in summaries {
       invariant are_well_founded(findings, direct, mine, summaries)
       invariant every known in untried { known.is_sound(mine, longest.capacity()) }
@@ -118,10 +126,11 @@ pub fn work_out(mine: [FileNumber], summaries: [Summary]) -> List<Finding> {
       // An inconsistent one is tried again, since a coincidence can make a good summary look so
       // from too far away.
       if findings[at] is :worked_out(_) { continue }
-      match base.examine(mine, sent, edit trials[at]) {
+      match base.examine(mine, sent, untried[first_new..], edit trials[at]) {
         :worked_out(known) => {
           untried.push(known)
           findings[at] = :worked_out(known)
+          trials[at] = none
         }
         :inconsistent => findings[at] = :inconsistent
         :too_short(_) => {}
@@ -132,9 +141,15 @@ pub fn work_out(mine: [FileNumber], summaries: [Summary]) -> List<Finding> {
   findings
 }
 
-// What can be told of another mirror from this one alone. `kept` has that summary's latest trial,
-// for as long as it's left out.
-fn Known.examine(self, mine: [FileNumber], sent: Summary, edit kept: Trial?) -> Finding {
+// What can be told of another mirror from this one alone. The last two only save time: `reached`
+// has the mirrors that this one has led to so far, and `kept` the summary's latest trial.
+fn Known.examine(
+  self,
+  mine: [FileNumber],
+  sent: Summary,
+  reached: [Known],
+  edit kept: Trial?,
+) -> Finding {
   proved require mine.is_sorted(), mine.all_distinct(file => file)
   proved require @summary.describes(@files(mine)), sent.capacity() <= @summary.capacity()
   claim if result is :worked_out(known) {
@@ -149,11 +164,50 @@ fn Known.examine(self, mine: [FileNumber], sent: Summary, edit kept: Trial?) -> 
     is_true_refusal(sent, at_least, @files(mine))
   }
 
+  if kept is none {
+    kept = @quick_trial(mine, sent, reached.last_items(max_neighbors))
+  }
+
   if kept is some(earlier) and earlier.stands_for(self, mine, sent) { return earlier.finding }
-  fitted = reconcile.fit(@summary, sent) catch short { return :too_short(short.at_least) }
-  finding = @conclude(mine, sent, fitted)
-  kept = if finding is :worked_out(_) { none } else { Trial { from: self, fitted, finding } }
-  finding
+  latest = @trial(mine, sent, sent.capacity()) catch short { return :too_short(short.at_least) }
+  kept = latest
+  latest.finding
+}
+
+// Trying this many neighbors in vain takes less time than the factoring that one might save.
+const max_neighbors = 32
+
+// With fewer differences than this, there's little time to save.
+const least_quick_limit = 32
+
+// Compares the summary with this mirror and its neighbors at doubling limits, so that the trial is
+// from about the nearest of them. Stopping at a quarter of the capacity keeps it cheap if none is.
+fn Known.quick_trial(self, mine: [FileNumber], sent: Summary, neighbors: [Known]) -> Trial? {
+  proved require mine.is_sorted()
+
+  for halvings in reverse 2..48 {
+    limit = sent.capacity() >> halvings
+    if limit < least_quick_limit { continue }
+    if @trial_or_none(mine, sent, limit) is some(trial) { return trial }
+    for neighbor in reverse neighbors {
+      if neighbor.trial_or_none(mine, sent, limit) is some(trial) { return trial }
+    }
+  }
+
+  none
+}
+
+fn Known.trial_or_none(self, mine: [FileNumber], sent: Summary, limit: Size) -> Trial? {
+  proved require mine.is_sorted()
+
+  @trial(mine, sent, limit) catch _ { none }
+}
+
+fn Known.trial(self, mine: [FileNumber], sent: Summary, limit: Size) -> Trial {
+  proved require mine.is_sorted()
+
+  fitted = reconcile.fit(@summary, sent, limit)
+  Trial { from: self, fitted, finding: @conclude(mine, sent, fitted) }
 }
 
 // Whether the summary is within its capacity of `base` too, going by the ratio. A comparison with

@@ -107,9 +107,86 @@ test "a trial stands for just the mirrors that would give the same finding" (
   if again is some(file) { sent = sent.with_files([file]) }
   if unheld is some(file) and sent.file_count > 0 { sent = sent.without_files([file]) }
 
-  fitted = reconcile.fit(from.summary, sent) catch _ { return }
-  trial = Trial { from, fitted, finding: from.conclude(mine, sent, fitted) }
+  trial = from.trial(mine, sent, capacity) catch _ { return }
   var untouched: Trial? = none
   expect trial.stands_for(base, mine, sent)
-    == (base.examine(mine, sent, edit untouched) == trial.finding)
+    == (base.examine(mine, sent, [], edit untouched) == trial.finding)
+}
+
+// Each mirror is a run of 200 files. A slip adds its first file again, or removes the one before.
+data Drawn { start: Start, capacity: Length, slip: Slip? }
+type DrawnMirrors = List<Drawn> where it.size <= 5
+type Slip = added_again | removed_unheld
+
+// Some are just within a capacity or a quick trial's limit of one another, and some just beyond it.
+table Start | file: FileNumber {
+  mine      | 10
+  near      | 11
+  edge      | 26
+  past      | 74
+  far       | 75
+  beyond    | 90
+}
+
+table Length | files: summary.Capacity {
+  short      | 2
+  medium     | 32
+  long       | 128
+  longest    | 160
+}
+
+fn Drawn.summary(self) -> Summary {
+  right = summarize(run_of(@start.file, 200), @capacity.files)
+  match @slip {
+    none => right
+    some(:added_again) => right.with_files([@start.file])
+    some(:removed_unheld) => right.without_files([FileNumber(@start.file - 1)])
+  }
+}
+
+// The model compares every summary in full with every list that's known.
+fn plain_findings(mine: [FileNumber], drawn: [Drawn]) -> List<Text> {
+  var lists: List<List<FileNumber>> = [copy mine], done = 0
+  var findings: List<Text> = drawn.map(_ => "too short")
+  while done < lists.size {
+    base = summarize(lists[done], 160)
+    done += 1
+    for at, mirror in drawn {
+      if findings[at] == "worked out" { continue }
+      sent = mirror.summary()
+      _ = reconcile.compare(base, sent) catch reason {
+        if reason == :inconsistent { findings[at] = "inconsistent" }
+        continue
+      }
+
+      findings[at] = if mirror.slip is none { "worked out" } else { "inconsistent" }
+      if mirror.slip is none { lists.push(run_of(mirror.start.file, 200)) }
+    }
+  }
+
+  findings
+}
+
+test "long summaries give what comparing every pair in full does" (drawn: DrawnMirrors) {
+  set_time_limit(300s)
+  mine = run_of(Start.mine.file, 200)
+  expected = plain_findings(mine, drawn)
+  for at, finding in work_out(mine, drawn.map(mirror => mirror.summary())) {
+    match finding {
+      :worked_out(known) => {
+        expect expected[at] == "worked out"
+        expect known.differing == differing(mine, run_of(drawn[at].start.file, 200))
+      }
+      :inconsistent => expect expected[at] == "inconsistent"
+      :too_short(at_least) =>
+        expect expected[at] == "too short" and at_least == drawn[at].capacity.files + 1
+    }
+  }
+}
+
+test "a quick trial's answer is withheld if any one value disagrees" {
+  var wrong = summarize([1, 2, 3], 128)
+  near = summarize([1, 2], 128)
+  wrong.values[each(0, 32, 33, 128, 132)] += 1
+  expect work_out([1], [near, wrong])[1] is not :worked_out(_)
 }

@@ -31,6 +31,9 @@ pub spec fn Ratio.fits(self, samples: [Sample]) -> Bool {
   every sample in samples { @passes_through(sample) }
 }
 
+// How many differences it stands for.
+pub spec fn Ratio.degree(self) -> Int { @top.degree() + @bottom.degree() }
+
 pub fn Ratio.matches(self, sample: Sample) -> Bool {
   claim result == @passes_through(sample)
 

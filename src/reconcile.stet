@@ -45,32 +45,61 @@ pub fn compare(first: Summary, second: Summary) -> Differences {
   claim never panics
   claim terminates
 
-  fitted = fit(first, second) catch short { fail Withheld.too_short(short.at_least) }
+  fitted = fit(first, second, min(first.capacity(), second.capacity())) catch short {
+    fail Withheld.too_short(short.at_least)
+  }
+
   factor(fitted, first, second)
 }
 
-// The first half of a comparison finds a ratio that gives all the values that both summaries have.
-pub fn fit(first: Summary, second: Summary) -> Ratio {
-  capacity = min(first.capacity(), second.capacity())
-  surplus = first.file_count - second.file_count
-  if surplus.abs() > capacity { fail TooShort { at_least: surplus.abs() } }
+// The first half of a comparison finds a ratio of at most `limit` differences that gives all the
+// values that both summaries have. Its time grows with the square of the limit.
+pub fn fit(first: Summary, second: Summary, limit: Size) -> Ratio {
+  proved require limit <= shared_capacity(first, second)
+  claim if succeeds { joins(result, first, second) and result.degree() <= limit }
+  claim if succeeds { not result.top.is_zero() and not result.bottom.is_zero() }
+  claim every truth: Differences {
+    if truth.accounts_for(first, second) and truth.count() <= limit {
+      succeeds and truth.is_ratio(result)
+    }
+  }
 
-  // The top's degree is the bottom's plus the surplus, and together they're within the capacity.
-  samples = quotients(first, second)
-  fit_size = samples.size - spare_checks
-  fitted = ratio.fit(samples[..fit_size], (capacity + surplus) / 2)
+  claim every truth: Differences {
+    if truth.accounts_for(first, second) and is_just_over(truth.count(), first, second) { fails }
+  }
+
+  claim if fails TooShort(short) {
+    short.at_least > limit
+      and (short.at_least == limit + 1
+        or short.at_least == (first.file_count - second.file_count).abs())
+  }
+
+  claim never panics
+  claim terminates
+
+  surplus = first.file_count - second.file_count
+  if surplus.abs() > limit { fail TooShort { at_least: surplus.abs() } }
+
+  // The top's degree is the bottom's plus the surplus, and together they're within the limit.
+  shared = min(first.values.size, second.values.size)
+  spec samples = List.filled_by(shared, index => quotient(first, second, index))
+  fit_samples = List.filled_by(limit + 1, index => quotient(first, second, index))
+  fitted = ratio.fit(fit_samples, (limit + surplus) / 2)
   prove every truth: Differences {
-    if truth.accounts_for(first, second) and truth.count() <= capacity {
+    if truth.accounts_for(first, second) and truth.count() <= limit {
       truth.is_ratio(fitted) and fitted.fits(samples)
     }
   } by {
     truth_fits(truth, first, second, samples)
-    prove truth.factored().fits(samples[..fit_size])
+    prove truth.factored().fits(fit_samples)
     true_ratio_fits(truth, fitted, samples)
   }
 
-  // The spare values are the real test, but rescaling may have moved the ratio off the others.
-  if not samples.all(sample => fitted.matches(sample)) { fail TooShort { at_least: capacity + 1 } }
+  // The other values are the real test, but rescaling may have moved the ratio off the first ones.
+  for index in reverse 0..shared {
+    if not fitted.matches(quotient(first, second, index)) { fail TooShort { at_least: limit + 1 } }
+  }
+
   prove every truth: Differences {
     if truth.accounts_for(first, second) { not is_just_over(truth.count(), first, second) }
   } by {
@@ -83,9 +112,23 @@ pub fn fit(first: Summary, second: Summary) -> Ratio {
 
 // The second half takes far longer, if many files differ.
 pub fn factor(fitted: Ratio, first: Summary, second: Summary) -> Differences {
+  require not fitted.top.is_zero(), not fitted.bottom.is_zero()
+  claim if succeeds { result.explains(first, second) }
+  claim every truth: Differences {
+    if truth.accounts_for(first, second)
+        and truth.count() <= shared_capacity(first, second)
+        and truth.is_ratio(fitted) {
+      succeeds
+    }
+  }
+
+  claim never fails :too_short(_)
+
   found = Differences { first_lacks: files_in(fitted.bottom), second_lacks: files_in(fitted.top) }
   prove every truth: Differences {
-    if truth.accounts_for(first, second) and truth.count() <= shared_capacity(first, second) {
+    if truth.accounts_for(first, second)
+        and truth.count() <= shared_capacity(first, second)
+        and truth.is_ratio(fitted) {
       found.explains(first, second)
     }
   } by {
@@ -96,14 +139,22 @@ pub fn factor(fitted: Ratio, first: Summary, second: Summary) -> Differences {
   found
 }
 
-// The first summary's values divided by the second's, as far as both go.
-fn quotients(first: Summary, second: Summary) -> List<Sample> {
-  claim are_quotients(result, first, second)
-
-  List.filled_by(min(first.values.size, second.values.size), index => Sample {
+// One of the first summary's values, divided by the second's.
+fn quotient(first: Summary, second: Summary, index: Size) -> Sample {
+  Sample {
     point: summary.point(index),
     value: field.divide(first.values[index], second.values[index]),
-  })
+  }
+}
+
+// The ratio is the first summary divided by the second, at every point that both have.
+pub spec fn joins(fitted: Ratio, first: Summary, second: Summary) -> Bool {
+  every index in 0..min(first.values.size, second.values.size) {
+    congruent(
+      fitted.top.value(first_point + index) * second.values[index],
+      fitted.bottom.value(first_point + index) * first.values[index],
+    )
+  }
 }
 
 pub spec fn shared_capacity(first: Summary, second: Summary) -> Int {

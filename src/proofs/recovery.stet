@@ -12,7 +12,7 @@ spec fn Differences.factored(self) -> Factored {
   Factored { top: @second_lacks, bottom: @first_lacks }
 }
 
-spec fn Differences.is_ratio(self, fitted: ratio.Ratio) -> Bool {
+pub spec fn Differences.is_ratio(self, fitted: ratio.Ratio) -> Bool {
   fitted.top.is_product_of(@second_lacks) and fitted.bottom.is_product_of(@first_lacks)
 }
 
