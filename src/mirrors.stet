@@ -6,13 +6,14 @@
 // Factoring a large ratio is slow. So a summary is first compared with the mirrors that may be
 // nearest to it, and one comparison's outcome is used for every mirror that would only give the
 // same.
-import ./field { prime }
+import ./field { congruent, prime }
 import ./file_list
-import ./ratio { Ratio }
-import ./reconcile { Differences, not_in }
+import ./polynomial
+import ./ratio { Factored, Ratio }
+import ./reconcile { Differences, TooShort, not_in }
 import ./summary { FileNumber, Summary, exact_value, first_point }
 
-part proofs/mirrors
+part proofs/mirrors, proofs/trials
 
 // A mirror whose files are known, or I myself.
 pub data Known {
@@ -99,6 +100,13 @@ pub fn work_out(mine: [FileNumber], summaries: [Summary]) -> List<Finding> {
   // A trial holds copies of long summaries, so it's dropped once its mirror is worked out.
   var trials = List.filled<Trial?>(summaries.size, none)
   for at, sent in summaries {
+    invariant findings.size == at and are_sound(trials, mine, summaries, longest.capacity())
+    invariant every known in untried { known.is_sound(mine, longest.capacity()) }
+    invariant every i in 0..at { findings[i].is_right(mine, summaries[i], me) }
+    invariant every finding in findings {
+      if finding is :worked_out(known) { untried.any(other => identical(other, known)) }
+    }
+
     finding = me.examine(mine, sent, untried, edit trials[at])
     if finding is :worked_out(known) {
       untried.push(known)
@@ -113,12 +121,14 @@ pub fn work_out(mine: [FileNumber], summaries: [Summary]) -> List<Finding> {
     invariant are_well_founded(findings, direct, mine, summaries)
     invariant every known in untried { known.is_sound(mine, longest.capacity()) }
     invariant are_exhausted(findings, untried, mine, summaries)
+    invariant are_sound(trials, mine, summaries, longest.capacity())
 
     first_new = untried.size
     for at, sent in summaries {
       invariant are_well_founded(findings, direct, mine, summaries)
       invariant every known in untried { known.is_sound(mine, longest.capacity()) }
       invariant are_exhausted(findings, untried + [base], mine, summaries)
+      invariant are_sound(trials, mine, summaries, longest.capacity())
       invariant every i in 0..at {
         findings[i] is :worked_out(_) or not base.reaches(mine, summaries[i])
       }
@@ -150,19 +160,11 @@ fn Known.examine(
   reached: [Known],
   edit kept: Trial?,
 ) -> Finding {
-  proved require mine.is_sorted(), mine.all_distinct(file => file)
-  proved require @summary.describes(@files(mine)), sent.capacity() <= @summary.capacity()
-  claim if result is :worked_out(known) {
-    sent.describes(known.files(mine)) and known.is_sound(mine, @summary.capacity())
-  }
-
-  claim every truth: List<FileNumber> {
-    if is_within_reach(sent, truth, @files(mine)) { result.is_exactly(mine, truth) }
-  }
-
-  claim if result is :too_short(at_least) and @files(mine).size <= max_list_size {
-    is_true_refusal(sent, at_least, @files(mine))
-  }
+  proved require @can_try(mine, sent)
+  proved require every known in reached { known.is_sound(mine, @summary.capacity()) }
+  proved require if kept is some(trial) { trial.is_sound(mine, sent, @summary.capacity()) }
+  claim result.is_right(mine, sent, self)
+  claim if kept is some(trial) { trial.is_sound(mine, sent, @summary.capacity()) }
 
   if kept is none {
     kept = @quick_trial(mine, sent, reached.last_items(max_neighbors))
@@ -183,7 +185,9 @@ const least_quick_limit = 32
 // Compares the summary with this mirror and its neighbors at doubling limits, so that the trial is
 // from about the nearest of them. Stopping at a quarter of the capacity keeps it cheap if none is.
 fn Known.quick_trial(self, mine: [FileNumber], sent: Summary, neighbors: [Known]) -> Trial? {
-  proved require mine.is_sorted()
+  proved require @can_try(mine, sent)
+  proved require every known in neighbors { known.is_sound(mine, @summary.capacity()) }
+  claim if result is some(trial) { trial.is_sound(mine, sent, @summary.capacity()) }
 
   for halvings in reverse 2..48 {
     limit = sent.capacity() >> halvings
@@ -198,14 +202,28 @@ fn Known.quick_trial(self, mine: [FileNumber], sent: Summary, neighbors: [Known]
 }
 
 fn Known.trial_or_none(self, mine: [FileNumber], sent: Summary, limit: Size) -> Trial? {
-  proved require mine.is_sorted()
+  proved require @can_try(mine, sent), limit <= sent.capacity()
+  claim if result is some(trial) { trial.is_sound(mine, sent, @summary.capacity()) }
 
   @trial(mine, sent, limit) catch _ { none }
 }
 
 fn Known.trial(self, mine: [FileNumber], sent: Summary, limit: Size) -> Trial {
-  proved require mine.is_sorted()
+  proved require @can_try(mine, sent), limit <= sent.capacity()
+  claim if succeeds { result.is_sound(mine, sent, @summary.capacity()) }
+  claim every truth: List<FileNumber> {
+    if is_within(limit, sent, truth, @files(mine)) {
+      succeeds and result.finding.is_exactly(mine, truth)
+    }
+  }
 
+  claim if fails TooShort(short)
+      and limit == sent.capacity()
+      and @files(mine).size <= max_list_size {
+    is_true_refusal(sent, short.at_least, @files(mine))
+  }
+
+  proof comparison_is_right(@files(mine), @summary, sent, limit)
   fitted = reconcile.fit(@summary, sent, limit)
   Trial { from: self, fitted, finding: @conclude(mine, sent, fitted) }
 }
@@ -213,22 +231,68 @@ fn Known.trial(self, mine: [FileNumber], sent: Summary, limit: Size) -> Trial {
 // Whether the summary is within its capacity of `base` too, going by the ratio. A comparison with
 // `base` would then find the same ratio, apart from the files in which the two mirrors differ.
 fn Trial.stands_for(self, base: Known, mine: [FileNumber], sent: Summary) -> Bool {
-  proved require mine.is_sorted()
+  proved require base.can_try(mine, sent), @is_sound(mine, sent, base.summary.capacity())
+  claim every truth: List<FileNumber> {
+    if result and is_within_reach(sent, truth, base.files(mine)) {
+      @finding.is_exactly(mine, truth)
+    }
+  }
 
-  changed = in_just_one(@from.differing, base.differing).keys()
-  lost = changed.filter(file => @from.holds(mine, file))
-  gained = changed.filter(file => not @from.holds(mine, file))
-  canceled = lost.count(file => @fitted.top.at(u64(file)) == 0)
-    + gained.count(file => @fitted.bottom.at(u64(file)) == 0)
-  only_base = @fitted.top.degree() + gained.size - canceled
-  only_sent = @fitted.bottom.degree() + lost.size - canceled
-  only_base + only_sent <= sent.capacity()
-    and only_base - only_sent == base.summary.file_count - sent.file_count
+  (gained, lost) = (base.files_not_in(@from, mine), @from.files_not_in(base, mine))
+  canceled = lost.filter(file => @fitted.top.at(u64(file)) == 0)
+    + gained.filter(file => @fitted.bottom.at(u64(file)) == 0)
+  only_base = @fitted.top.degree() + gained.size - canceled.size
+  only_sent = @fitted.bottom.degree() + lost.size - canceled.size
+  if only_base + only_sent > sent.capacity() { return false }
+  if only_base - only_sent != base.summary.file_count - sent.file_count { return false }
+
+  spec (before, after) = (@from.files(mine), base.files(mine))
+  spec step = Differences { first_lacks: gained, second_lacks: lost }
+  prove leads_to(before, step, after)
+  prove cancel(canceled, step, @fitted)
+  prove every truth: List<FileNumber> {
+    if is_within_reach(sent, truth, after) { is_within(@fitted.degree(), sent, truth, before) }
+  } by {
+    reconcile.sizes_differ_by_surplus(after, truth)
+    ratio_covers_truth(@fitted, @from.summary, sent, before, step, after, truth, canceled)
+  }
+
+  true
+}
+
+fn Known.files_not_in(self, other: Known, mine: [FileNumber]) -> List<FileNumber> {
+  proved require mine.is_sorted()
+  claim result.all_distinct(file => file)
+  claim every file: FileNumber {
+    result.has(file) == (@files(mine).has(file) and not other.files(mine).has(file))
+  }
+
+  candidates = @differing.keys() + other.differing.keys()
+  var files = List<FileNumber>()
+  for done, candidate in candidates {
+    invariant every file: FileNumber {
+      files.has(file)
+        == (candidates[..done].has(file)
+          and @files(mine).has(file)
+          and not other.files(mine).has(file))
+    }
+
+    if @holds(mine, candidate) and not other.holds(mine, candidate) { files.push(candidate) }
+  }
+
+  file_list.without_repeats(files)
 }
 
 // What a ratio that was fitted to this mirror and a summary says of that summary's mirror.
 fn Known.conclude(self, mine: [FileNumber], sent: Summary, fitted: Ratio) -> Finding {
-  proved require mine.is_sorted()
+  proved require @can_try(mine, sent), not fitted.top.is_zero(), not fitted.bottom.is_zero()
+  claim result.is_conclusion(mine, sent, @summary.capacity())
+  claim every truth: List<FileNumber> {
+    if reconcile.factor(fitted, @summary, sent) returns found
+        and is_difference(found, @files(mine), truth) {
+      result.is_exactly(mine, truth)
+    }
+  }
 
   found = reconcile.factor(fitted, @summary, sent) catch _ { return :inconsistent }
   if @contradicts(mine, found) { return :inconsistent }
@@ -270,9 +334,8 @@ fn Known.changed_by(self, found: Differences) -> Known {
     panic("a mirror loses only files that it holds, and its files fit in memory")
   }
 
-  Known { differing: in_just_one(@differing, changed), summary: updated }
-}
-
-fn in_just_one(a: Set<FileNumber>, b: Set<FileNumber>) -> Set<FileNumber> {
-  a.difference(b).union(b.difference(a))
+  Known {
+    differing: @differing.difference(changed).union(changed.difference(@differing)),
+    summary: updated,
+  }
 }

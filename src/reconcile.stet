@@ -141,6 +141,8 @@ pub fn factor(fitted: Ratio, first: Summary, second: Summary) -> Differences {
 
 // One of the first summary's values, divided by the second's.
 fn quotient(first: Summary, second: Summary, index: Size) -> Sample {
+  require index < first.values.size, index < second.values.size
+
   Sample {
     point: summary.point(index),
     value: field.divide(first.values[index], second.values[index]),

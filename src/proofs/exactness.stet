@@ -161,7 +161,7 @@ proof fn filled_sides_agree(
   )
 }
 
-proof fn only_the_truth_explains(
+pub proof fn only_the_truth_explains(
   a: [FileNumber],
   b: [FileNumber],
   first: Summary,
@@ -188,4 +188,13 @@ proof fn only_the_truth_explains(
   }
 
   same_values_same_files(first_filled, second_filled, count, file)
+}
+
+pub proof fn sizes_differ_by_surplus(a: [FileNumber], b: [FileNumber]) {
+  require a.all_distinct(file => file), b.all_distinct(file => file)
+  claim not_in(a, b).size - not_in(b, a).size == a.size - b.size
+
+  shared_files_match(a, b)
+  size_splits(a, b)
+  size_splits(b, a)
 }

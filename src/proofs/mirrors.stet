@@ -70,33 +70,77 @@ spec fn are_exhausted(
   }
 }
 
-proof fn comparison_is_right(files: [FileNumber], first: Summary, sent: Summary) {
-  require files.all_distinct(file => file),
-    first.describes(files),
-    sent.capacity() <= first.capacity()
-  claim every truth: List<FileNumber> {
-    if is_within_reach(sent, truth, files) { reconcile.compare(first, sent) succeeds }
-  } by {
-    reconcile.differences_are_found(files, truth, first, sent)
-  }
+// As `is_within_reach`, for any number of differences.
+spec fn is_within(limit: Int, sent: Summary, truth: [FileNumber], files: [FileNumber]) -> Bool {
+  truth.all_distinct(file => file)
+    and sent.describes(truth)
+    and not_in(files, truth).size + not_in(truth, files).size <= limit
+}
 
-  claim every truth: List<FileNumber>, file: FileNumber {
-    if is_within_reach(sent, truth, files) and reconcile.compare(first, sent) returns found {
-      found.first_lacks.has(file) == (truth.has(file) and not files.has(file))
-        and found.second_lacks.has(file) == (files.has(file) and not truth.has(file))
+spec fn is_difference(found: Differences, files: [FileNumber], truth: [FileNumber]) -> Bool {
+  every file: FileNumber {
+    found.first_lacks.has(file) == (truth.has(file) and not files.has(file))
+      and found.second_lacks.has(file) == (files.has(file) and not truth.has(file))
+  }
+}
+
+spec fn Known.can_try(self, mine: [FileNumber], sent: Summary) -> Bool {
+  mine.is_sorted()
+    and mine.all_distinct(file => file)
+    and @summary.describes(@files(mine))
+    and sent.capacity() <= @summary.capacity()
+}
+
+spec fn Finding.is_conclusion(self, mine: [FileNumber], sent: Summary, capacity: Int) -> Bool {
+  match self {
+    :worked_out(known) => sent.describes(known.files(mine)) and known.is_sound(mine, capacity)
+    :too_short(_) => false
+    :inconsistent => true
+  }
+}
+
+// All that holds of what `base` finds.
+spec fn Finding.is_right(self, mine: [FileNumber], sent: Summary, base: Known) -> Bool {
+  (every truth: List<FileNumber> {
+    if is_within_reach(sent, truth, base.files(mine)) { @is_exactly(mine, truth) }
+  })
+    and if self is :too_short(at_least) {
+      base.files(mine).size > max_list_size or is_true_refusal(sent, at_least, base.files(mine))
+    } else {
+      @is_conclusion(mine, sent, base.summary.capacity())
+    }
+}
+
+proof fn comparison_is_right(files: [FileNumber], first: Summary, sent: Summary, limit: Size) {
+  require files.all_distinct(file => file), first.describes(files)
+  require limit <= sent.capacity() <= first.capacity()
+  claim every truth: List<FileNumber> {
+    if is_within(limit, sent, truth, files) {
+      reconcile.fit(first, sent, limit) returns fitted
+        and reconcile.factor(fitted, first, sent) returns found
+        and is_difference(found, files, truth)
     }
   } by {
-    reconcile.answer_is_exact(files, truth, first, sent, file)
+    real = Differences { first_lacks: not_in(truth, files), second_lacks: not_in(files, truth) }
+    reconcile.truth_accounts_for(files, truth, first, sent, real)
+    if reconcile.fit(first, sent, limit) returns fitted
+        and reconcile.factor(fitted, first, sent) returns found {
+      prove every file: FileNumber {
+        found.first_lacks.has(file) == (truth.has(file) and not files.has(file))
+          and found.second_lacks.has(file) == (files.has(file) and not truth.has(file))
+      } by {
+        reconcile.only_the_truth_explains(files, truth, first, sent, found, file)
+      }
+    }
   }
 
   claim every truth: List<FileNumber> {
-    if truth.all_distinct(file => file)
-        and sent.describes(truth)
-        and reconcile.compare(first, sent) fails :too_short(at_least) {
-      at_least <= not_in(files, truth).size + not_in(truth, files).size
+    if truth.all_distinct(file => file) and sent.describes(truth) {
+      (first.file_count - sent.file_count).abs()
+        <= not_in(files, truth).size + not_in(truth, files).size
     }
   } by {
-    reconcile.refusal_is_true(files, truth, first, sent)
+    reconcile.sizes_differ_by_surplus(files, truth)
   }
 }
 

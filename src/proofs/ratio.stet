@@ -138,3 +138,42 @@ proof fn is_in_lowest_terms(previous: Ratio, current: Ratio, truth: Factored, sa
   uneven_cross_is_large(current, truth, samples)
   uneven_cross_is_large(previous, truth, samples)
 }
+
+// The two cross products are equal at z.
+pub spec fn Ratio.meets(self, other: Factored, z: Int) -> Bool {
+  congruent(
+    @top.value(z) * product_at(other.bottom, z),
+    @bottom.value(z) * product_at(other.top, z),
+  )
+}
+
+// Unlike the truth above, `other` needn't be in lowest terms, and the points can be any.
+pub proof fn has_uncanceled_roots(ratio: Ratio, other: Factored, points: [Int]) {
+  require are_distinct_elements(points), every z in points { ratio.meets(other, z) }
+  require every z in other.top + other.bottom { 0 <= z < field.prime }
+  require ratio.top.degree() + other.bottom.size < points.size
+  require ratio.bottom.degree() + other.top.size < points.size
+  claim every z: Element {
+    if other.top.has(z) and not other.bottom.has(z) { ratio.top.has_root(z) }
+  }
+
+  claim every z: Element {
+    if other.bottom.has(z) and not other.top.has(z) { ratio.bottom.has_root(z) }
+  }
+
+  prove every z in points { congruent(evaluate(cross(ratio, other), z), 0) } by {
+    cross_has_value(ratio, other, z)
+  }
+
+  prove every z: Element {
+    (not other.top.has(z) or other.bottom.has(z) or ratio.top.has_root(z))
+      and (not other.bottom.has(z) or other.top.has(z) or ratio.bottom.has_root(z))
+  } by {
+    polynomial.too_many_roots(cross(ratio, other), points, z)
+    cross_has_value(ratio, other, z)
+    polynomial.product_vanishes_at_roots(other.top, z)
+    polynomial.product_vanishes_at_roots(other.bottom, z)  // Likewise for the bottom.
+    field.product_is_zero(ratio.top.value(z), product_at(other.bottom, z))
+    field.product_is_zero(ratio.bottom.value(z), product_at(other.top, z))
+  }
+}

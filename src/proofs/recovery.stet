@@ -16,7 +16,7 @@ pub spec fn Differences.is_ratio(self, fitted: ratio.Ratio) -> Bool {
   fitted.top.is_product_of(@second_lacks) and fitted.bottom.is_product_of(@first_lacks)
 }
 
-proof fn value_is_product(files: [FileNumber], z: Int) {
+pub proof fn value_is_product(files: [FileNumber], z: Int) {
   decreases files.size
   claim exact_value(files, z) == product_at(files, z)
 
@@ -94,7 +94,7 @@ proof fn sorted_truth_explains(
 }
 
 // Each side's files and those that it lacks multiply to the same thing: all the files of both.
-proof fn truth_accounts_for(
+pub proof fn truth_accounts_for(
   a: [FileNumber],
   b: [FileNumber],
   first: Summary,
