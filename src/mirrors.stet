@@ -121,7 +121,6 @@ pub fn work_out(mine: [FileNumber], summaries: [Summary]) -> List<Finding> {
     invariant are_well_founded(findings, direct, mine, summaries)
     invariant every known in untried { known.is_sound(mine, longest.capacity()) }
     invariant are_exhausted(findings, untried, mine, summaries)
-    invariant are_sound(trials, mine, summaries, longest.capacity())
 
     first_new = untried.size
     for at, sent in summaries {

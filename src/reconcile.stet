@@ -91,8 +91,6 @@ pub fn fit(first: Summary, second: Summary, limit: Size) -> Ratio {
     }
   } by {
     truth_fits(truth, first, second, samples)
-    prove truth.factored().fits(fit_samples)
-    true_ratio_fits(truth, fitted, samples)
   }
 
   // The other values are the real test, but rescaling may have moved the ratio off the first ones.

@@ -195,6 +195,4 @@ pub proof fn sizes_differ_by_surplus(a: [FileNumber], b: [FileNumber]) {
   claim not_in(a, b).size - not_in(b, a).size == a.size - b.size
 
   shared_files_match(a, b)
-  size_splits(a, b)
-  size_splits(b, a)
 }

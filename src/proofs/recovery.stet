@@ -55,11 +55,6 @@ proof fn truth_fits(truth: Differences, first: Summary, second: Summary, samples
   }
 }
 
-proof fn true_ratio_fits(truth: Differences, fitted: ratio.Ratio, samples: [Sample]) {
-  require truth.factored().fits(samples), truth.is_ratio(fitted)
-  claim fitted.fits(samples)
-}
-
 proof fn sorted_is_permutation(files: [FileNumber], sorted: [FileNumber]) {
   require files.all_distinct(file => file), rises(sorted)
   require every file: FileNumber { sorted.has(file) == files.has(file) }

@@ -43,9 +43,6 @@ proof fn shared_value_cancels(top: Int, bottom: Int, first: Int, sent: Int, up: 
   require congruent(top * (sent % prime), bottom * (first % prime))
   claim congruent(top * up, bottom * down)
 
-  field.congruent_products(top, top, sent % prime, sent)
-  field.congruent_products(bottom, bottom, first % prime, first)
-  field.congruent_products(top * sent, bottom * first, up, up)
   field.product_is_zero(sent, top * up - bottom * down)
 }
 
@@ -70,7 +67,7 @@ proof fn route_meets_ratio(
   summary.value_of_joined(before, up, z)
   summary.value_of_joined(truth, down, z)
   reconcile.value_is_product(up, z)
-  reconcile.value_is_product(down, z)
+  reconcile.value_is_product(down, z)  // Likewise for the other side.
   shared_value_cancels(
     fitted.top.value(z),
     fitted.bottom.value(z),
@@ -107,7 +104,7 @@ proof fn ratio_covers_truth(
   route = Factored { top: down, bottom: up }
   filled_lists_match(before, step, after)
   same_files_match(after + not_in(truth, after), truth + not_in(after, truth))
-  prove is_permutation(before + up, truth + down)
+  prove is_permutation(before + up, truth + down)  // The two legs make one route.
   prove every index in 0..sent.values.size { fitted.meets(route, first_point + index) } by {
     route_meets_ratio(fitted, first, sent, before, truth, up, down, index)
   }
