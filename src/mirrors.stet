@@ -165,24 +165,19 @@ fn Known.examine(
   claim result.is_right(mine, sent, self)
   claim if kept is some(trial) { trial.is_sound(mine, sent, @summary.capacity()) }
 
-  if kept is none {
-    kept = @quick_trial(mine, sent, reached.last_items(max_neighbors))
-  }
-
+  if kept is none { kept = @quick_trial(mine, sent, reached) }
   if kept is some(earlier) and earlier.stands_for(self, mine, sent) { return earlier.finding }
   latest = @trial(mine, sent, sent.capacity()) catch short { return :too_short(short.at_least) }
   kept = latest
   latest.finding
 }
 
-// Trying this many neighbors in vain takes less time than the factoring that one might save.
-const max_neighbors = 32
-
 // With fewer differences than this, there's little time to save.
 const least_quick_limit = 32
 
 // Compares the summary with this mirror and its neighbors at doubling limits, so that the trial is
-// from about the nearest of them. Stopping at a quarter of the capacity keeps it cheap if none is.
+// from about the nearest of them. It stops at a quarter of the capacity, and tries fewer neighbors
+// as the limit rises, so that finding none costs about as much as one fit at the whole capacity.
 fn Known.quick_trial(self, mine: [FileNumber], sent: Summary, neighbors: [Known]) -> Trial? {
   proved require @can_try(mine, sent)
   proved require every known in neighbors { known.is_sound(mine, @summary.capacity()) }
@@ -192,7 +187,7 @@ fn Known.quick_trial(self, mine: [FileNumber], sent: Summary, neighbors: [Known]
     limit = sent.capacity() >> halvings
     if limit < least_quick_limit { continue }
     if @trial_or_none(mine, sent, limit) is some(trial) { return trial }
-    for neighbor in reverse neighbors {
+    for neighbor in reverse neighbors.last_items(2 << halvings) {
       if neighbor.trial_or_none(mine, sent, limit) is some(trial) { return trial }
     }
   }
