@@ -60,6 +60,8 @@ These guard against accidents, and not against file numbers that are chosen to d
 - To `plan`, a name is repeated only if it's spelled the same, so `a` and `./a` are two mirrors.
 - `plan` leaves a mirror out only after trying it against my list and every mirror that's worked
   out. It's then called inconsistent if any of those tries found it so.
+- A slip in one summary costs a plan about what it costs alone. Summaries that each have a slip may
+  each cost that, even if their mirrors are near one another.
 - `plan` reports the mirrors that it left out before it prints the plan. If a list is refused, it
   reports only that. My own list is read first, then those to skip, and then the summaries.
 - A file that's named as a summary counts as a list even if its first number has no line feed after

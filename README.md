@@ -111,6 +111,11 @@ loop with `&&`, or run it under `set -e`.
 A plan for a million files and twenty summaries of capacity 100 takes about 0.4 s. Your list is
 summarized at the largest capacity among them, so one very long summary makes it slower.
 
+Recovering 5,000 differences makes that about 19 s. It's paid once for mirrors that are near one
+another, even if they all send long summaries, and once for a summary that has a slip. Long
+summaries that are out of reach may still slow a plan, since each is tried against your list and
+every mirror that's worked out. At capacity 10,000, each try can take about a second.
+
 ### Skipping files that you dropped
 
 Keep the files that you deleted on purpose in a second list, and give it to `--skip`:
@@ -146,8 +151,11 @@ the quotients (src/ratio.stet), tests it on all of them, including those four sp
 factors its top and bottom (src/roots.stet). Their roots are the files that only one side has.
 
 `plan` compares each summary with one of your list. An answer gives that mirror's files, and so its
-summary at any capacity, which the remaining ones are then compared with (src/mirrors.stet). The
-lines come from how each mirror differs from your list (src/transfers.stet).
+summary at any capacity, which the remaining ones are then compared with (src/mirrors.stet).
+Factoring is the slow part, so a long summary is first tried, for a few differences, against the
+mirrors that have just been worked out. A ratio that fits also shows which other mirrors would give
+the same finding, and those aren't compared again. The lines come from how each mirror differs from
+your list (src/transfers.stet).
 
 ## What's proved, checked and tested
 
@@ -187,7 +195,8 @@ parallel loops.
 
 **Proved of `plan`**
 
-`plan` changes no file, and prints no plan if your list, or one given to `--skip`, is refused.
+`plan` changes no file, and prints no plan if your list, or one given to `--skip`, is refused. Nor
+does it once it has found that a file named as a summary is a list. Finding that is only tested.
 
 Its first step works out which files each mirror holds:
 - A rightly made summary that's within its capacity of your list is worked out exactly.
@@ -232,6 +241,9 @@ right line for each fetch and send, and that `plan` always finishes without a pa
   Plans for generated chains of mirrors, some with slips, are compared with ones from plain lists,
   with and without `--skip`. An empty list to skip has to give the same lines, messages and exit
   code as no `--skip`.
+- That long summaries of mirrors that are near one another take at most twice the time of one long
+  one and the rest short, and that a slip in one takes at most twice the time that it does alone.
+  The findings for generated long summaries are those that comparing every pair in full gives.
 - That a crash or a failing disk leaves the old summary or the new one, and that updates at the
   same time are all kept, even during a rebuild. The compiler checks that every write goes through
   std's `io.update`.
