@@ -48,7 +48,10 @@ out of date. So it saves nothing and exits with 2, and you can run it again. A l
 input is taken as it comes.
 
 A file that's named as a summary, but doesn't begin as one does, is refused without being read
-whole, so it can be any size. A summary that's only read can come through a pipe.
+whole, so it can be any size. One that does begin so is read whole, and so is a list. A summary
+that's only read can come through a pipe.
+
+`summarize` replaces a summary or an empty file, and refuses to overwrite anything else.
 
 | Exit code | Meaning |
 |-|-|
@@ -135,7 +138,8 @@ The second list is read as yours is, and may be empty. If it's unreadable or ref
 changes while the plan is being made, nothing is listed and the exit code is 2. You can repeat
 `--skip` for more lists. Only one list, counting your own, can be standard input, or nothing is
 listed and the exit code is 2. The names that count are `-`, `/dev/stdin` and `/dev/fd/0`, spelled
-just so.
+just so. One pipe under any other name, such as `/proc/self/fd/0` or a link, leaves the second list
+silently empty.
 
 Each list needs its own `--skip`, so `--skip dropped/*.txt` names all but the first as summaries.
 With or without `--skip`, a file that's named as a summary counts as a list if its first line that
