@@ -1070,3 +1070,30 @@ test "standard input isn't read for two lists under two names" with scenarios {
   )
   with_two_dropped_lists(() => { expect run_command(arguments, input: input) == stdin_twice() })
 }
+
+test "two maintainers summarize, update, compare and plan" with scenarios {
+  with_tool(() => {
+    write_file("east.txt", "\u{feff}9223372036854775807\r\n\r\n 3 \r\n0\r\n002\r\n3\r\n")
+    expect_quiet("summarize east.txt -o east.summary -c 3")
+    expect_quiet("summarize - --out west.summary --capacity 25", input: "9\n8\n3\n2\n")
+    expect run_command("compare east.summary west.summary") == asks("4 files", "east.summary", 25)
+
+    expect_quiet("remove west.summary 9 9")
+    expect run_command("compare east.summary west.summary") == CommandResult {
+      exit_code: 1,
+      stdout: "east.summary lacks 8\nwest.summary lacks 0\nwest.summary lacks 9223372036854775807\n",
+    }
+
+    expect run_command("remove west.summary 1 2 3 8")
+      == refused("west.summary: the summary doesn't hold that many files")
+    expect run_command("summarize - -o east.txt", input: "5\n")
+      == refused("east.txt: it isn't a summary, so it wasn't replaced")
+
+    // One summary under two spellings is two mirrors.
+    expect run_command("plan east.txt west.summary ./west.summary") == CommandResult {
+      exit_code: 1,
+      stdout: "fetch 8 from west.summary\nsend 0 to west.summary\nsend 0 to ./west.summary\n"
+        + "send 9223372036854775807 to west.summary\nsend 9223372036854775807 to ./west.summary\n",
+    }
+  })
+}
