@@ -1,24 +1,22 @@
 #!/bin/sh
 # A huge file that isn't a summary is refused without being read. It's sparse, so it takes no room.
 set -eu
+. "$(dirname "$0")/helpers.sh"
 
 seq 1 4 > mine.txt
 seq 2 7 | "$PROGRAM" summarize - -o west.summary
 
 # Nothing could read this much in the time that's allowed.
 truncate -s 64G huge
-code=0
-timeout 5 "$PROGRAM" plan mine.txt huge west.summary > out 2> err || code=$?
-test "$code" = 2 || { echo "plan exited with $code"; exit 1; }
+expect_exit 2 timeout 5 "$PROGRAM" plan mine.txt huge west.summary
 echo "missing-files: huge: it isn't a summary" | diff - err
 { seq 5 7 | sed 's/.*/fetch & from west.summary/'; echo 'send 1 to west.summary'; } | diff - out
 
 # Prints the output of each way to name the file `other` as a summary.
 try_every_command() {
   while read -r arguments; do
-    code=0
-    timeout 5 "$PROGRAM" $arguments < other 2>&1 || code=$?
-    test "$code" = 2 || { echo "$arguments: exited with $code" >&2; exit 1; }
+    expect_exit 2 timeout 5 "$PROGRAM" $arguments < other
+    cat err out
   done <<END
 info other
 info /dev/stdin
@@ -52,7 +50,5 @@ for beginning in 'MFSS notes\n' '404 Not Found\n' '\n \n' '7' '7 ' '7\n' '\357\2
 done
 
 # The same goes for a pipe that never ends.
-code=0
-yes | timeout 5 "$PROGRAM" info /dev/stdin 2> err || code=$?
-test "$code" = 2
+yes | expect_exit 2 timeout 5 "$PROGRAM" info /dev/stdin
 echo "missing-files: /dev/stdin: it isn't a summary" | diff - err

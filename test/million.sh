@@ -1,6 +1,7 @@
 #!/bin/sh
 # Two mirrors of a million files each, through every command. The expected answers come from comm.
 set -eu
+. "$(dirname "$0")/helpers.sh"
 export LC_ALL=C
 
 # Checks that compare lists exactly the differences between a.txt and b.txt.
@@ -9,9 +10,7 @@ expect_exact() {
   sort b.txt > b.sorted
   comm -13 a.sorted b.sorted | sort -n | sed 's/^/a lacks /' > expected
   comm -23 a.sorted b.sorted | sort -n | sed 's/^/b lacks /' >> expected
-  code=0
-  "$PROGRAM" compare a b > out || code=$?
-  test "$code" = 1
+  expect_exit 1 "$PROGRAM" compare a b
   diff expected out
 }
 
@@ -24,34 +23,28 @@ summarize_both() {
 { seq 1 1000000 | awk '$1 % 43477 != 7'; echo 9223372036854775807; } > a.txt
 { seq 1 1000000 | awk '$1 % 45454 != 0' | sort -rn; echo 0; } > b.txt
 summarize_both 48
-test "$(wc -c < a)" -lt 500
+test "$(wc -c < a)" -lt 500 || { echo "the summary has $(wc -c < a) bytes" >&2; exit 1; }
 expect_exact
-test "$(wc -l < out)" = 48
+expect_line_count out 48
 
 # One fewer than is needed.
 summarize_both 47
-code=0
-"$PROGRAM" compare a b > out 2> err || code=$?
-test "$code" = 3
-test ! -s out
-grep -q 'a longer summary is needed' err
+expect_exit 3 "$PROGRAM" compare a b
+expect_empty out
+expect_text err 'a longer summary is needed'
 
 # Neither a failed pipe nor one that stops within a line changes the summary.
 cp a kept
 for writer in 'false' "head -c $(($(wc -c < a.txt) - 2)) a.txt"; do
-  code=0
-  $writer | "$PROGRAM" summarize - -o a 2> err || code=$?
-  test "$code" = 2
+  $writer | expect_exit 2 "$PROGRAM" summarize - -o a
   cmp a kept
 done
 
 # An empty mirror is too far from this one for any summary to help.
 "$PROGRAM" summarize - -o empty --capacity 100000 < /dev/null
-code=0
-"$PROGRAM" compare a empty > out 2> err || code=$?
-test "$code" = 3
-test ! -s out
-grep -q 'send the lists' err
+expect_exit 3 "$PROGRAM" compare a empty
+expect_empty out
+expect_text err 'send the lists'
 
 # Twenty updates at once are all kept, and give what rebuilding does.
 updates=

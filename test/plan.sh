@@ -1,6 +1,7 @@
 #!/bin/sh
 # A plan for a million files and twenty mirrors. The expected answer comes from comm.
 set -eu
+. "$(dirname "$0")/helpers.sh"
 export LC_ALL=C
 
 # Each mirror differs from the one before by 100 files, so only the first is near enough to me.
@@ -23,40 +24,31 @@ for n in $(seq 20 -1 1); do
 done
 { awk '!seen[$2]++' fetches | sort -k2,2n; sort -s -k2,2n sends; } > expected
 
-code=0
-"$PROGRAM" plan mine.txt $names > plan.txt || code=$?
-test "$code" = 1
+expect_exit 1 "$PROGRAM" plan mine.txt $names
+mv out plan.txt
 diff expected plan.txt
 
 # Neither a folder nor a missing one stops the plan for the rest.
 mkdir folder
-code=0
-"$PROGRAM" plan mine.txt folder $names gone/summary > out 2> err || code=$?
-test "$code" = 2
+expect_exit 2 "$PROGRAM" plan mine.txt folder $names gone/summary
 diff expected out
-test "$(wc -l < err)" = 2
+expect_line_count err 2
 
 # Of a million files to skip, I hold half, and those are still sent.
 seq 1999999 -2 1 > dropped.txt
 awk '$1 == "send" || $2 % 2 == 0' expected > expected.skipping
-code=0
-"$PROGRAM" plan mine.txt $names --skip dropped.txt > out 2> err || code=$?
-test "$code" = 1
+expect_exit 1 "$PROGRAM" plan mine.txt $names --skip dropped.txt
 diff expected.skipping out
-test ! -s err
+expect_empty err
 
 # A folder isn't taken for an empty list of files to skip.
-code=0
-"$PROGRAM" plan mine.txt $names --skip folder > out 2> err || code=$?
-test "$code" = 2
-test ! -s out
-grep -q '^missing-files: folder: ' err
+expect_exit 2 "$PROGRAM" plan mine.txt $names --skip folder
+expect_empty out
+echo "missing-files: folder: it's a folder" | diff - err
 
 # A plan that couldn't be written is trouble.
 if [ -w /dev/full ]; then
-  code=0
-  "$PROGRAM" plan mine.txt m1.summary > /dev/full 2> err || code=$?
-  test "$code" = 2
+  expect_exit 2 sh -c '"$PROGRAM" plan mine.txt m1.summary > /dev/full'
 fi
 
 # After README.md's loop, with no real download, nothing is left to fetch.
@@ -67,7 +59,6 @@ done < plan.txt
 
 # My list is now 1,000 files from each mirror, so it takes one long summary.
 seq 51 1000050 | "$PROGRAM" summarize - -o m1.summary --capacity 1000
-code=0
-"$PROGRAM" plan mine.txt $names > out || code=$?
-test "$code" = 1
-test "$(cut -d ' ' -f 1 out | uniq)" = send
+expect_exit 1 "$PROGRAM" plan mine.txt $names
+cut -d ' ' -f 1 out | uniq > actions
+echo send | diff - actions

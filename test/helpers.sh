@@ -1,0 +1,25 @@
+# The checks that the scripts here and in slow/ share. With no #! line, this isn't run as a test.
+
+# Runs a command, saves what it prints in the files out and err, and checks its exit code.
+expect_exit() {
+  expected_code=$1
+  shift
+  code=0
+  "$@" > out 2> err || code=$?
+  if [ "$code" != "$expected_code" ]; then
+    echo "$*: expected exit code $expected_code, but got $code: $(cat err)" >&2
+    exit 1
+  fi
+}
+
+expect_text() {
+  grep -qF -- "$2" "$1" || { echo "expected '$2' in $1, but got: $(cat "$1")" >&2; exit 1; }
+}
+
+expect_empty() {
+  test ! -s "$1" || { echo "expected nothing in $1, but got: $(head "$1")" >&2; exit 1; }
+}
+
+expect_line_count() {
+  test "$(wc -l < "$1")" = "$2" || { echo "expected $2 lines in $1, but got: $(cat "$1")" >&2; exit 1; }
+}
