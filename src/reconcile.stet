@@ -3,15 +3,16 @@
 // Dividing one summary's values by the other's cancels the files that both hold. What's left is a
 // ratio whose top has the files that only the first holds as its roots, and whose bottom has those
 // that only the second holds.
+//
+// The terms in the claims here are defined in proofs/reconcile_terms.stet. What those claims mean
+// for two lists is in proofs/reconcile_theorems.stet.
 import ./field { Element, congruent, prime }
 import ./polynomial { Polynomial, product_at }
 import ./ratio { Factored, Ratio, Sample }
 import ./roots
-import ./summary {
-  FileNumber, Summary, exact_value, first_point, spare_checks, value_at, values_beyond_capacity,
-}
+import ./summary { FileNumber, Summary, exact_value, first_point, value_at, values_beyond_capacity }
 
-part proofs/exactness, proofs/recovery
+part proofs/reconcile_terms, proofs/reconcile_theorems, proofs/exactness, proofs/recovery
 
 // Each list is in rising order.
 pub data Differences { first_lacks: List<FileNumber>, second_lacks: List<FileNumber> }
@@ -108,6 +109,16 @@ pub fn fit(first: Summary, second: Summary, limit: Size) -> Ratio {
   fitted
 }
 
+// One of the first summary's values, divided by the second's.
+fn quotient(first: Summary, second: Summary, index: Size) -> Sample {
+  require index < first.values.size, index < second.values.size
+
+  Sample {
+    point: summary.point(index),
+    value: field.divide(first.values[index], second.values[index]),
+  }
+}
+
 // The second half takes far longer, if many files differ.
 pub fn factor(fitted: Ratio, first: Summary, second: Summary) -> Differences {
   require not fitted.top.is_zero(), not fitted.bottom.is_zero()
@@ -137,111 +148,6 @@ pub fn factor(fitted: Ratio, first: Summary, second: Summary) -> Differences {
   found
 }
 
-// One of the first summary's values, divided by the second's.
-fn quotient(first: Summary, second: Summary, index: Size) -> Sample {
-  require index < first.values.size, index < second.values.size
-
-  Sample {
-    point: summary.point(index),
-    value: field.divide(first.values[index], second.values[index]),
-  }
-}
-
-// The ratio is the first summary divided by the second, at every point that both have.
-pub spec fn joins(fitted: Ratio, first: Summary, second: Summary) -> Bool {
-  every index in 0..min(first.values.size, second.values.size) {
-    congruent(
-      fitted.top.value(first_point + index) * second.values[index],
-      fitted.bottom.value(first_point + index) * first.values[index],
-    )
-  }
-}
-
-pub spec fn shared_capacity(first: Summary, second: Summary) -> Int {
-  min(first.capacity(), second.capacity())
-}
-
-// This far, the spare values are certain to show that the summaries are too short. Each of the four
-// covers one more file on each side.
-pub spec fn is_just_over(count: Int, first: Summary, second: Summary) -> Bool {
-  shared_capacity(first, second) < count <= shared_capacity(first, second) + 8
-}
-
-pub spec fn not_in(files: [FileNumber], other: [FileNumber]) -> [FileNumber] {
-  files.filter(file => not other.has(file))
-}
-
-// If the lists a and b differ by no more than the capacity, an answer lists every file that a side
-// lacks, on that side, and no other file.
-pub proof fn answer_is_exact(
-  a: [FileNumber],
-  b: [FileNumber],
-  first: Summary,
-  second: Summary,
-  file: FileNumber,
-) {
-  require a.all_distinct(number => number), b.all_distinct(number => number)
-  require first.describes(a), second.describes(b)
-  require not_in(a, b).size + not_in(b, a).size <= min(first.capacity(), second.capacity())
-  claim if compare(first, second) returns found {
-    found.first_lacks.has(file) == (b.has(file) and not a.has(file))
-      and found.second_lacks.has(file) == (a.has(file) and not b.has(file))
-  }
-
-  if compare(first, second) returns found {
-    only_the_truth_explains(a, b, first, second, found, file)
-  }
-}
-
-// And then there is an answer. They're never called too short or inconsistent.
-pub proof fn differences_are_found(
-  a: [FileNumber],
-  b: [FileNumber],
-  first: Summary,
-  second: Summary,
-) {
-  require a.all_distinct(number => number), b.all_distinct(number => number)
-  require first.describes(a), second.describes(b)
-  require not_in(a, b).size + not_in(b, a).size <= min(first.capacity(), second.capacity())
-  claim compare(first, second) succeeds
-
-  truth_accounts_for(a, b, first, second, Differences {
-    first_lacks: not_in(b, a),
-    second_lacks: not_in(a, b),
-  })
-}
-
-// "The lists differ by at least N files" is true of any two lists, and N is over the capacity.
-pub proof fn refusal_is_true(a: [FileNumber], b: [FileNumber], first: Summary, second: Summary) {
-  require a.all_distinct(number => number), b.all_distinct(number => number)
-  require first.describes(a), second.describes(b)
-  claim if compare(first, second) fails :too_short(at_least) {
-    min(first.capacity(), second.capacity()) < at_least <= not_in(a, b).size + not_in(b, a).size
-  }
-
-  truth_accounts_for(a, b, first, second, Differences {
-    first_lacks: not_in(b, a),
-    second_lacks: not_in(a, b),
-  })
-}
-
-pub proof fn longer_summary_is_asked_for(
-  a: [FileNumber],
-  b: [FileNumber],
-  first: Summary,
-  second: Summary,
-) {
-  require a.all_distinct(number => number), b.all_distinct(number => number)
-  require first.describes(a), second.describes(b)
-  require is_just_over(not_in(a, b).size + not_in(b, a).size, first, second)
-  claim compare(first, second) fails :too_short(_)
-
-  truth_accounts_for(a, b, first, second, Differences {
-    first_lacks: not_in(b, a),
-    second_lacks: not_in(a, b),
-  })
-}
-
 fn files_in(side: Polynomial) -> List<FileNumber> {
   require not side.is_zero()
   claim never fails :too_short(_)
@@ -261,40 +167,6 @@ fn files_in(side: Polynomial) -> List<FileNumber> {
 
   numbers = roots.find(side) else fail Withheld.inconsistent
   numbers.map(number => FileNumber.of(number) else fail Withheld.inconsistent)
-}
-
-pub spec fn rises(files: [FileNumber]) -> Bool {
-  every i in 1..files.size { files[i - 1] < files[i] }
-}
-
-// Giving each side what it lacks would make the summaries agree, in their counts and in every value
-// that both have, including the spare ones.
-pub spec fn Differences.explains(self, first: Summary, second: Summary) -> Bool {
-  shared = min(first.values.size, second.values.size)
-  @first_lacks.size + @second_lacks.size + values_beyond_capacity <= shared
-    and rises(@first_lacks)
-    and rises(@second_lacks)
-    and @balances(first, second)
-}
-
-// The same, for files in any order and any number of them.
-pub spec fn Differences.accounts_for(self, first: Summary, second: Summary) -> Bool {
-  @first_lacks.all_distinct(file => file)
-    and @second_lacks.all_distinct(file => file)
-    and @balances(first, second)
-}
-
-pub spec fn Differences.count(self) -> Int { @first_lacks.size + @second_lacks.size }
-
-pub spec fn Differences.balances(self, first: Summary, second: Summary) -> Bool {
-  shared = min(first.values.size, second.values.size)
-  (every file in @first_lacks { not @second_lacks.has(file) })
-    and @first_lacks.size <= second.file_count
-    and first.file_count + @first_lacks.size == second.file_count + @second_lacks.size
-    and every index in 0..shared {
-      first.values[index] * exact_value(@first_lacks, first_point + index) % prime
-        == second.values[index] * exact_value(@second_lacks, first_point + index) % prime
-    }
 }
 
 // This uses only the files that would be listed, so it doesn't trust the fit or the factoring.

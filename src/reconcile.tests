@@ -1,4 +1,4 @@
-import ./summary { summarize }
+import ./summary { spare_checks, summarize }
 
 // The model: look each file up in the other list.
 fn plain_differences(first: [FileNumber], second: [FileNumber]) -> Differences {
