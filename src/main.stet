@@ -211,20 +211,20 @@ fn compare(first_file: cli.File, second_file: cli.File) -> u8 {
   }
 
   claim if succeeds {
-    (result == exit_too_short) == reconcile.compare failed :too_short(_)
+    (result == exit_too_short) == reconcile.compare failed reconcile.TooShort(_)
   }
 
   (first, second) = (load(first_file), load(second_file))
   found = reconcile.compare(first, second) catch reason {
     match reason {
-      :too_short(at_least) => {
+      reconcile.TooShort { at_least } => {
         offered = [
           Offer { name: first_file.text(), capacity: first.capacity() },
           Offer { name: second_file.text(), capacity: second.capacity() },
         ]
         return report(exit_too_short, advice(offered, at_least))
       }
-      :inconsistent => fail Trouble {
+      reconcile.Inconsistent(_) => fail Trouble {
         message: "the summaries are {inconsistency}. Make them again from the lists",
       }
     }

@@ -155,7 +155,7 @@ fn plain_findings(mine: [FileNumber], drawn: [Drawn]) -> List<Text> {
       if findings[at] == "worked out" { continue }
       sent = mirror.summary()
       _ = reconcile.compare(base, sent) catch reason {
-        if reason == :inconsistent { findings[at] = "inconsistent" }
+        if reason is reconcile.Inconsistent(_) { findings[at] = "inconsistent" }
         continue
       }
 

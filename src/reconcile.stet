@@ -17,11 +17,11 @@ part proofs/reconcile_terms, proofs/reconcile_theorems, proofs/exactness, proofs
 // Each list is in rising order.
 pub data Differences { first_lacks: List<FileNumber>, second_lacks: List<FileNumber> }
 
-pub type Withheld =
-  | too_short(at_least: Size)  // At least this many files differ, which is over the capacity.
-  | inconsistent  // A ratio passes the checks, but no two lists of files could give it.
-
+// At least this many files differ, which is more than could be recovered.
 pub data TooShort { at_least: Size }
+
+// A ratio gives all the values, but no two lists of files could give that ratio.
+pub data Inconsistent {}
 
 pub fn compare(first: Summary, second: Summary) -> Differences {
   claim if succeeds { result.explains(first, second) }
@@ -33,11 +33,11 @@ pub fn compare(first: Summary, second: Summary) -> Differences {
 
   claim every truth: Differences {
     if truth.accounts_for(first, second) and is_just_over(truth.count(), first, second) {
-      fails :too_short(_)
+      fails TooShort(_)
     }
   }
 
-  claim if fails :too_short(at_least) {
+  claim if fails TooShort { at_least } {
     at_least > shared_capacity(first, second)
       and (at_least == shared_capacity(first, second) + 1
         or at_least == (first.file_count - second.file_count).abs())
@@ -46,16 +46,13 @@ pub fn compare(first: Summary, second: Summary) -> Differences {
   claim never panics
   claim terminates
 
-  fitted = fit(first, second, min(first.capacity(), second.capacity())) catch short {
-    fail Withheld.too_short(short.at_least)
-  }
-
+  fitted = fit(first, second, min(first.capacity(), second.capacity()))
   factor(fitted, first, second)
 }
 
 // The first half of a comparison finds a ratio of at most `limit` differences that gives all the
 // values that both summaries have. Its time grows with the square of the limit.
-pub fn fit(first: Summary, second: Summary, limit: Size) -> Ratio {
+pub fn fit(first: Summary, second: Summary, limit: Size) -> Ratio fails TooShort {
   proved require limit <= shared_capacity(first, second)
   claim if succeeds { joins(result, first, second) and result.degree() <= limit }
   claim if succeeds { not result.top.is_zero() and not result.bottom.is_zero() }
@@ -119,8 +116,9 @@ fn quotient(first: Summary, second: Summary, index: Size) -> Sample {
   }
 }
 
-// The second half takes far longer, if many files differ.
-pub fn factor(fitted: Ratio, first: Summary, second: Summary) -> Differences {
+// The second half finds the files, which are the ratio's roots. It takes far longer, if many files
+// differ.
+pub fn factor(fitted: Ratio, first: Summary, second: Summary) -> Differences fails Inconsistent {
   require not fitted.top.is_zero(), not fitted.bottom.is_zero()
   claim if succeeds { result.explains(first, second) }
   claim every truth: Differences {
@@ -130,8 +128,6 @@ pub fn factor(fitted: Ratio, first: Summary, second: Summary) -> Differences {
       succeeds
     }
   }
-
-  claim never fails :too_short(_)
 
   found = Differences { first_lacks: files_in(fitted.bottom), second_lacks: files_in(fitted.top) }
   prove every truth: Differences {
@@ -144,13 +140,12 @@ pub fn factor(fitted: Ratio, first: Summary, second: Summary) -> Differences {
     sorted_truth_explains(truth, found, first, second)
   }
 
-  if not found.passes_checks(first, second) { fail Withheld.inconsistent }
+  if not found.passes_checks(first, second) { fail Inconsistent {} }
   found
 }
 
-fn files_in(side: Polynomial) -> List<FileNumber> {
+fn files_in(side: Polynomial) -> List<FileNumber> fails Inconsistent {
   require not side.is_zero()
-  claim never fails :too_short(_)
   claim every files: List<FileNumber> {
     if files.all_distinct(file => file) and side.is_product_of(files) {
       succeeds and rises(result) and every file: FileNumber { result.has(file) == files.has(file) }
@@ -165,8 +160,8 @@ fn files_in(side: Polynomial) -> List<FileNumber> {
     polynomial.product_splits(side, files)
   }
 
-  numbers = roots.find(side) else fail Withheld.inconsistent
-  numbers.map(number => FileNumber.of(number) else fail Withheld.inconsistent)
+  numbers = roots.find(side) else fail Inconsistent {}
+  numbers.map(number => FileNumber.of(number) else fail Inconsistent {})
 }
 
 // This uses only the files that would be listed, so it doesn't trust the fit or the factoring.

@@ -22,7 +22,7 @@ fn expect_model(
   if count <= capacity {
     expect compare(a, b) == expected
   } else {
-    expect compare(a, b) fails :too_short(at_least) and capacity < at_least <= count
+    expect compare(a, b) fails TooShort { at_least } and capacity < at_least <= count
   }
 }
 
@@ -60,7 +60,7 @@ test "an answer is withheld if any one value disagrees" {
   second = summarize([2, 3, 8], 3)
   found = compare(first, second)
   first.values[each(0..first.values.size)] += 1
-  expect compare(first, second) fails :too_short(4)
+  expect compare(first, second) fails TooShort { at_least: 4 }
   expect not found.passes_checks(first, second)
 }
 
@@ -68,19 +68,19 @@ test "summaries that no two lists could give are called inconsistent" {
   plain = summarize([1, 2], 4)
 
   // A file was added twice, the count is wrong, or files were removed that were never there.
-  expect compare(plain.with_files([7]).with_files([7]), plain) fails :inconsistent
-  expect compare(Summary { ..plain, file_count: 3 }, plain) fails :inconsistent
-  expect compare(plain.without_files([8, 9]), summarize([], 4)) fails :inconsistent
+  expect compare(plain.with_files([7]).with_files([7]), plain) fails Inconsistent(_)
+  expect compare(Summary { ..plain, file_count: 3 }, plain) fails Inconsistent(_)
+  expect compare(plain.without_files([8, 9]), summarize([], 4)) fails Inconsistent(_)
 
   // The root is -1, which isn't a file number.
   negative = Summary { file_count: 1, values: List.filled_by(9, index => summary.point(index) + 1) }
-  expect compare(negative, summarize([], 4)) fails :inconsistent
+  expect compare(negative, summarize([], 4)) fails Inconsistent(_)
 }
 
 test "summaries that differ by a constant factor aren't taken for equal" {
   plain = summarize([1, 2], 4)
   doubled = Summary { ..plain, values: plain.values.map(value => field.add(value, value)) }
-  expect compare(doubled, plain) fails :too_short(5)
+  expect compare(doubled, plain) fails TooShort { at_least: 5 }
 }
 
 test "a ratio that matches only the spare values is too short" {
@@ -90,7 +90,7 @@ test "a ratio that matches only the spare values is too short" {
     doubled.values[index] = field.add(plain.values[index], plain.values[index])
   }
 
-  expect compare(doubled, plain) fails :too_short(5)
+  expect compare(doubled, plain) fails TooShort { at_least: 5 }
 }
 
 // The proofs stop at 8 over the capacity. The counts are equal, so only the values can tell.

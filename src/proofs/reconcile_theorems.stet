@@ -45,7 +45,7 @@ pub proof fn differences_are_found(
 pub proof fn refusal_is_true(a: [FileNumber], b: [FileNumber], first: Summary, second: Summary) {
   require a.all_distinct(number => number), b.all_distinct(number => number)
   require first.describes(a), second.describes(b)
-  claim if compare(first, second) fails :too_short(at_least) {
+  claim if compare(first, second) fails TooShort { at_least } {
     shared_capacity(first, second) < at_least <= not_in(a, b).size + not_in(b, a).size
   }
 
@@ -65,7 +65,7 @@ pub proof fn longer_summary_is_asked_for(
   require a.all_distinct(number => number), b.all_distinct(number => number)
   require first.describes(a), second.describes(b)
   require is_just_over(not_in(a, b).size + not_in(b, a).size, first, second)
-  claim compare(first, second) fails :too_short(_)
+  claim compare(first, second) fails TooShort(_)
 
   truth_accounts_for(a, b, first, second, Differences {
     first_lacks: not_in(b, a),
