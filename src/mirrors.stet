@@ -3,9 +3,7 @@
 // Once a mirror's files are known, so is its summary at any capacity, however short the one that it
 // sent. It can then stand in for my list, for the mirrors that are nearer to it than to me.
 //
-// Factoring a large ratio is slow. So a summary is first compared with the mirrors that may be
-// nearest to it, and one comparison's outcome is used for every mirror that would only give the
-// same.
+// The rule is here. The shortcuts that make it fast are in trials.stet.
 import ./field { congruent, prime }
 import ./file_list
 import ./polynomial
@@ -13,7 +11,7 @@ import ./ratio { Factored, Ratio }
 import ./reconcile { Differences, TooShort, not_in }
 import ./summary { FileNumber, Summary, exact_value, first_point }
 
-part proofs/mirrors, proofs/trials
+part trials, proofs/mirror_terms, proofs/mirrors, proofs/trials
 
 // A mirror whose files are known, or I myself.
 pub data Known {
@@ -25,9 +23,6 @@ pub type Finding =
   | worked_out(Known)
   | too_short(at_least: Size)  // It differs from my own list by at least this many files.
   | inconsistent
-
-// A comparison of a known mirror with a summary that wasn't too short for it.
-data Trial { from: Known, fitted: Ratio, finding: Finding }
 
 pub spec fn Known.files(self, mine: [FileNumber]) -> [FileNumber] {
   claim every file: FileNumber { result.has(file) == (mine.has(file) != @differing.has(file)) }
@@ -148,133 +143,6 @@ pub fn work_out(mine: [FileNumber], summaries: [Summary]) -> List<Finding> {
   }
 
   findings
-}
-
-// What can be told of another mirror from this one alone. The last two only save time: `reached`
-// has the mirrors that this one has led to so far, and `kept` the summary's latest trial.
-fn Known.examine(
-  self,
-  mine: [FileNumber],
-  sent: Summary,
-  reached: [Known],
-  edit kept: Trial?,
-) -> Finding {
-  proved require @can_try(mine, sent)
-  proved require every known in reached { known.is_sound(mine, @summary.capacity()) }
-  proved require if kept is some(trial) { trial.is_sound(mine, sent, @summary.capacity()) }
-  claim result.is_right(mine, sent, self)
-  claim if kept is some(trial) { trial.is_sound(mine, sent, @summary.capacity()) }
-
-  if kept is none { kept = @quick_trial(mine, sent, reached) }
-  if kept is some(earlier) and earlier.stands_for(self, mine, sent) { return earlier.finding }
-  latest = @trial(mine, sent, sent.capacity()) catch short { return :too_short(short.at_least) }
-  kept = latest
-  latest.finding
-}
-
-// With fewer differences than this, there's little time to save.
-const least_quick_limit = 32
-
-// Compares the summary with this mirror and its neighbors at doubling limits, so that the trial is
-// from about the nearest of them. It stops at a quarter of the capacity, and tries fewer neighbors
-// as the limit rises, so that finding none costs about as much as one fit at the whole capacity.
-fn Known.quick_trial(self, mine: [FileNumber], sent: Summary, neighbors: [Known]) -> Trial? {
-  proved require @can_try(mine, sent)
-  proved require every known in neighbors { known.is_sound(mine, @summary.capacity()) }
-  claim if result is some(trial) { trial.is_sound(mine, sent, @summary.capacity()) }
-
-  for halvings in reverse 2..48 {
-    limit = sent.capacity() >> halvings
-    if limit < least_quick_limit { continue }
-    if @trial_or_none(mine, sent, limit) is some(trial) { return trial }
-    for neighbor in reverse neighbors.last_items(2 << halvings) {
-      if neighbor.trial_or_none(mine, sent, limit) is some(trial) { return trial }
-    }
-  }
-
-  none
-}
-
-fn Known.trial_or_none(self, mine: [FileNumber], sent: Summary, limit: Size) -> Trial? {
-  proved require @can_try(mine, sent), limit <= sent.capacity()
-  claim if result is some(trial) { trial.is_sound(mine, sent, @summary.capacity()) }
-
-  @trial(mine, sent, limit) catch _ { none }
-}
-
-fn Known.trial(self, mine: [FileNumber], sent: Summary, limit: Size) -> Trial {
-  proved require @can_try(mine, sent), limit <= sent.capacity()
-  claim if succeeds { result.is_sound(mine, sent, @summary.capacity()) }
-  claim every truth: List<FileNumber> {
-    if is_within(limit, sent, truth, @files(mine)) {
-      succeeds and result.finding.is_exactly(mine, truth)
-    }
-  }
-
-  claim if fails TooShort(short)
-      and limit == sent.capacity()
-      and @files(mine).size <= max_list_size {
-    is_true_refusal(sent, short.at_least, @files(mine))
-  }
-
-  proof comparison_is_right(@files(mine), @summary, sent, limit)
-  fitted = reconcile.fit(@summary, sent, limit)
-  Trial { from: self, fitted, finding: @conclude(mine, sent, fitted) }
-}
-
-// Whether the summary is within its capacity of `base` too, going by the ratio. A comparison with
-// `base` would then find the same ratio, apart from the files in which the two mirrors differ.
-fn Trial.stands_for(self, base: Known, mine: [FileNumber], sent: Summary) -> Bool {
-  proved require base.can_try(mine, sent), @is_sound(mine, sent, base.summary.capacity())
-  claim every truth: List<FileNumber> {
-    if result and is_within_reach(sent, truth, base.files(mine)) {
-      @finding.is_exactly(mine, truth)
-    }
-  }
-
-  (gained, lost) = (base.files_not_in(@from, mine), @from.files_not_in(base, mine))
-  canceled = lost.filter(file => @fitted.top.at(u64(file)) == 0)
-    + gained.filter(file => @fitted.bottom.at(u64(file)) == 0)
-  only_base = @fitted.top.degree() + gained.size - canceled.size
-  only_sent = @fitted.bottom.degree() + lost.size - canceled.size
-  if only_base + only_sent > sent.capacity() { return false }
-  if only_base - only_sent != base.summary.file_count - sent.file_count { return false }
-
-  spec (before, after) = (@from.files(mine), base.files(mine))
-  spec step = Differences { first_lacks: gained, second_lacks: lost }
-  prove leads_to(before, step, after)
-  prove cancel(canceled, step, @fitted)
-  prove every truth: List<FileNumber> {
-    if is_within_reach(sent, truth, after) { is_within(@fitted.degree(), sent, truth, before) }
-  } by {
-    reconcile.sizes_differ_by_surplus(after, truth)
-    ratio_covers_truth(@fitted, @from.summary, sent, before, step, after, truth, canceled)
-  }
-
-  true
-}
-
-fn Known.files_not_in(self, other: Known, mine: [FileNumber]) -> List<FileNumber> {
-  proved require mine.is_sorted()
-  claim result.all_distinct(file => file)
-  claim every file: FileNumber {
-    result.has(file) == (@files(mine).has(file) and not other.files(mine).has(file))
-  }
-
-  candidates = @differing.keys() + other.differing.keys()
-  var files = List<FileNumber>()
-  for done, candidate in candidates {
-    invariant every file: FileNumber {
-      files.has(file)
-        == (candidates[..done].has(file)
-          and @files(mine).has(file)
-          and not other.files(mine).has(file))
-    }
-
-    if @holds(mine, candidate) and not other.holds(mine, candidate) { files.push(candidate) }
-  }
-
-  file_list.without_repeats(files)
 }
 
 // What a ratio that was fitted to this mirror and a summary says of that summary's mirror.
