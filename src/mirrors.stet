@@ -90,39 +90,27 @@ pub fn work_out(mine: [FileNumber], summaries: [Summary]) -> List<Finding> {
   longest = summaries.max_by(sent => sent.capacity()) else return []
   me = Known { differing: Set(), summary: summary.summarize(mine, longest.capacity()) }
   prove me.files(mine) == mine
-  var findings = List<Finding>(), untried = List<Known>()
 
-  // A trial holds copies of long summaries, so it's dropped once its mirror is worked out.
-  var trials = List.filled<Trial?>(summaries.size, none)
-  for at, sent in summaries {
-    invariant findings.size == at and are_sound(trials, mine, summaries, longest.capacity())
-    invariant every known in untried { known.is_sound(mine, longest.capacity()) }
-    invariant every i in 0..at { findings[i].is_right(mine, summaries[i], me) }
-    invariant every finding in findings {
-      if finding is :worked_out(known) { untried.any(other => identical(other, known)) }
-    }
-
-    finding = me.examine(mine, sent, untried, edit trials[at])
-    if finding is :worked_out(known) {
-      untried.push(known)
-      trials[at] = none
-    }
-
-    findings.push(finding)
-  }
-
-  spec direct = findings
+  // Each known mirror has a turn to reach the rest, starting with me.
+  var findings = summaries.map(sent => Finding.too_short(least_differences(mine, sent)))
+  var untried: List<Known> = [me]
+  var trials = Trials(summaries.size)
+  spec var is_my_turn = true
   while untried.pop() is some(base) {
-    invariant are_well_founded(findings, direct, mine, summaries)
+    invariant are_well_founded(findings, mine, summaries)
     invariant every known in untried { known.is_sound(mine, longest.capacity()) }
     invariant are_exhausted(findings, untried, mine, summaries)
+    invariant trials.are_sound(mine, summaries, longest.capacity())
+    invariant if is_my_turn { untried.size == 1 and untried[0].files(mine) == mine }
+    invariant have_met_me(findings, mine, summaries, if is_my_turn { 0 } else { findings.size })
 
-    first_new = untried.size
-    for at, sent in summaries {
-      invariant are_well_founded(findings, direct, mine, summaries)
-      invariant every known in untried { known.is_sound(mine, longest.capacity()) }
-      invariant are_exhausted(findings, untried + [base], mine, summaries)
-      invariant are_sound(trials, mine, summaries, longest.capacity())
+    var neighbors = List<Known>()  // The mirrors that are worked out in this turn.
+    for at in 0..summaries.size {
+      invariant are_well_founded(findings, mine, summaries)
+      invariant every known in neighbors { known.is_sound(mine, longest.capacity()) }
+      invariant are_exhausted(findings, untried + neighbors + [base], mine, summaries)
+      invariant trials.are_sound(mine, summaries, longest.capacity())
+      invariant have_met_me(findings, mine, summaries, if is_my_turn { at } else { findings.size })
       invariant every i in 0..at {
         findings[i] is :worked_out(_) or not base.reaches(mine, summaries[i])
       }
@@ -130,19 +118,27 @@ pub fn work_out(mine: [FileNumber], summaries: [Summary]) -> List<Finding> {
       // An inconsistent one is tried again, since a coincidence can make a good summary look so
       // from too far away.
       if findings[at] is :worked_out(_) { continue }
-      match base.examine(mine, sent, untried[first_new..], edit trials[at]) {
-        :worked_out(known) => {
-          untried.push(known)
-          findings[at] = :worked_out(known)
-          trials[at] = none
-        }
-        :inconsistent => findings[at] = :inconsistent
-        :too_short(_) => {}
-      }
+      finding = trials.examine(base, neighbors, mine, summaries, at) else continue
+      if finding is :worked_out(known) { neighbors.push(known) }
+      findings[at] = finding
     }
+
+    untried.append(neighbors)
+    spec is_my_turn = false
+  }
+
+  prove every at, sent in summaries {
+    if findings[at] is :too_short(at_least) { is_true_refusal(sent, at_least, mine) }
+  } by {
+    counts_bound_differences(mine, sent)
   }
 
   findings
+}
+
+// If a summary is out of my list's reach, at least this many files differ.
+fn least_differences(mine: [FileNumber], sent: Summary) -> Size {
+  max(sent.capacity() + 1, (mine.size - sent.file_count).abs())
 }
 
 // What a ratio that was fitted to this mirror and a summary says of that summary's mirror.

@@ -8,26 +8,41 @@ part of mirrors
 // A comparison of a known mirror with a summary that wasn't too short for it.
 data Trial { from: Known, fitted: Ratio, finding: Finding }
 
-// What can be told of another mirror from this one alone. The last two only save time: `reached`
-// has the mirrors that this one has led to so far, and `kept` the summary's latest trial.
-fn Known.examine(
-  self,
-  mine: [FileNumber],
-  sent: Summary,
-  reached: [Known],
-  edit kept: Trial?,
-) -> Finding {
-  proved require @can_try(mine, sent)
-  proved require every known in reached { known.is_sound(mine, @summary.capacity()) }
-  proved require if kept is some(trial) { trial.is_sound(mine, sent, @summary.capacity()) }
-  claim result.is_right(mine, sent, self)
-  claim if kept is some(trial) { trial.is_sound(mine, sent, @summary.capacity()) }
+// The latest trial of each summary, by its position.
+data Trials { latest: List<Trial?> }
 
-  if kept is none { kept = @quick_trial(mine, sent, reached) }
-  if kept is some(earlier) and earlier.stands_for(self, mine, sent) { return earlier.finding }
-  latest = @trial(mine, sent, sent.capacity()) catch short { return :too_short(short.at_least) }
-  kept = latest
-  latest.finding
+fn Trials.new(summary_count: Size) -> Trials { Trials { latest: List.filled(summary_count, none) } }
+
+// What `base` can tell of the summary at that position, or none if that's too short for it.
+fn Trials.examine(
+  edit self,
+  base: Known,
+  neighbors: [Known],
+  mine: [FileNumber],
+  summaries: [Summary],
+  at: Size,
+) -> Finding? {
+  spec capacity = base.summary.capacity()
+  proved require at < summaries.size, base.can_try(mine, summaries[at])
+  proved require every known in neighbors { known.is_sound(mine, capacity) }
+  proved require @are_sound(mine, summaries, capacity)
+  claim base.rightly_finds(result, mine, summaries[at])
+  claim @are_sound(mine, summaries, capacity)
+
+  sent = summaries[at]
+  edit kept = @latest[at]
+  if kept is none { kept = base.quick_trial(mine, sent, neighbors) }
+  finding = if kept is some(earlier) and earlier.stands_for(base, mine, sent) {
+    earlier.finding
+  } else {
+    full = try base.trial(mine, sent, sent.capacity())
+    kept = full
+    full.finding
+  }
+
+  // A trial holds copies of long summaries, so it's dropped once its mirror is worked out.
+  if finding is :worked_out(_) { kept = none }
+  finding
 }
 
 // With fewer differences than this, there's little time to save.
@@ -51,42 +66,30 @@ fn Known.quick_trial(self, mine: [FileNumber], sent: Summary, neighbors: [Known]
   for halvings in reverse fewest_halvings..capacity_bits {
     limit = sent.capacity() >> halvings
     if limit < least_quick_limit { continue }
-    if @trial_or_none(mine, sent, limit) is some(trial) { return trial }
+    if @trial(mine, sent, limit) is some(trial) { return trial }
 
     // Halving the limit makes a fit four times as quick, so twice the neighbors take half the time.
     neighbor_count = fewest_neighbors << (halvings - fewest_halvings)
     for neighbor in reverse neighbors.last_items(neighbor_count) {
-      if neighbor.trial_or_none(mine, sent, limit) is some(trial) { return trial }
+      if neighbor.trial(mine, sent, limit) is some(trial) { return trial }
     }
   }
 
   none
 }
 
-fn Known.trial_or_none(self, mine: [FileNumber], sent: Summary, limit: Size) -> Trial? {
+// This is none if more than `limit` files differ.
+fn Known.trial(self, mine: [FileNumber], sent: Summary, limit: Size) -> Trial? {
   proved require @can_try(mine, sent), limit <= sent.capacity()
   claim if result is some(trial) { trial.is_sound(mine, sent, @summary.capacity()) }
-
-  @trial(mine, sent, limit) catch _ { none }
-}
-
-fn Known.trial(self, mine: [FileNumber], sent: Summary, limit: Size) -> Trial {
-  proved require @can_try(mine, sent), limit <= sent.capacity()
-  claim if succeeds { result.is_sound(mine, sent, @summary.capacity()) }
   claim every truth: List<FileNumber> {
     if is_within(limit, sent, truth, @files(mine)) {
-      succeeds and result.finding.is_exactly(mine, truth)
+      result is some(trial) and trial.finding.is_exactly(mine, truth)
     }
   }
 
-  claim if fails TooShort(short)
-      and limit == sent.capacity()
-      and @files(mine).size <= max_list_size {
-    is_true_refusal(sent, short.at_least, @files(mine))
-  }
-
   proof comparison_is_right(@files(mine), @summary, sent, limit)
-  fitted = reconcile.fit(@summary, sent, limit)
+  fitted = reconcile.fit(@summary, sent, limit) catch TooShort(_) { return none }
   Trial { from: self, fitted, finding: @conclude(mine, sent, fitted) }
 }
 

@@ -21,10 +21,9 @@ test "a trial stands for just the mirrors that would give the same finding" (
   if again is some(file) { sent = sent.with_files([file]) }
   if unheld is some(file) and sent.file_count > 0 { sent = sent.without_files([file]) }
 
-  trial = from.trial(mine, sent, capacity) catch _ { return }
-  var untouched: Trial? = none
+  trial = from.trial(mine, sent, capacity) else return
   expect trial.stands_for(base, mine, sent)
-    == (base.examine(mine, sent, [], edit untouched) == trial.finding)
+    == (base.trial(mine, sent, capacity)?.finding == trial.finding)
 }
 
 test "a quick trial's answer is withheld if any one value disagrees" {

@@ -5,24 +5,37 @@ spec fn Known.is_sound(self, mine: [FileNumber], capacity: Int) -> Bool {
   @summary.describes(@files(mine)) and @summary.capacity() == capacity
 }
 
-// Trying other mirrors never replaces an answer from my own list, or its "at least" number.
-spec fn Finding.follows(self, direct: Finding) -> Bool {
-  if direct is :worked_out(_) or self is :too_short(_) { identical(self, direct) } else { true }
+// A worked-out mirror's files give its summary, and "too short" always goes by my own list.
+spec fn are_well_founded(findings: [Finding], mine: [FileNumber], summaries: [Summary]) -> Bool {
+  findings.size == summaries.size and every i in 0..summaries.size {
+    match findings[i] {
+      :worked_out(known) => summaries[i].describes(known.files(mine))
+      :too_short(at_least) => at_least == least_differences(mine, summaries[i])
+      :inconsistent => true
+    }
+  }
 }
 
-// `direct` has the findings from my own list alone.
-spec fn are_well_founded(
+spec fn Finding.is_exact_near_me(self, mine: [FileNumber], sent: Summary) -> Bool {
+  every truth: List<FileNumber> {
+    if is_within_reach(sent, truth, mine) { @is_exactly(mine, truth) }
+  }
+}
+
+// The summaries before `end` have been tried against my list, and no later one is worked out yet.
+spec fn have_met_me(
   findings: [Finding],
-  direct: [Finding],
   mine: [FileNumber],
   summaries: [Summary],
+  end: Int,
 ) -> Bool {
-  findings.size == summaries.size
-    and direct.size == summaries.size
-    and (every i in 0..summaries.size { findings[i].follows(direct[i]) })
-    and every i in 0..summaries.size {
-      if findings[i] is :worked_out(known) { summaries[i].describes(known.files(mine)) }
+  findings.size == summaries.size and every i in 0..findings.size {
+    if i < end {
+      findings[i].is_exact_near_me(mine, summaries[i])
+    } else {
+      findings[i] is not :worked_out(_)
     }
+  }
 }
 
 // Apart from the untried ones, no worked-out mirror can reach one that's still left out.
@@ -70,14 +83,16 @@ spec fn Finding.is_conclusion(self, mine: [FileNumber], sent: Summary, capacity:
   }
 }
 
-// All that holds of what `base` finds.
-spec fn Finding.is_right(self, mine: [FileNumber], sent: Summary, base: Known) -> Bool {
+// All that holds of what this mirror finds. It finds nothing only if the summary is out of reach.
+spec fn Known.rightly_finds(self, found: Finding?, mine: [FileNumber], sent: Summary) -> Bool {
   (every truth: List<FileNumber> {
-    if is_within_reach(sent, truth, base.files(mine)) { @is_exactly(mine, truth) }
+    if is_within_reach(sent, truth, @files(mine)) {
+      found is some(finding) and finding.is_exactly(mine, truth)
+    }
   })
-    and if self is :too_short(at_least) {
-      base.files(mine).size > max_list_size or is_true_refusal(sent, at_least, base.files(mine))
+    and if found is some(finding) {
+      finding.is_conclusion(mine, sent, @summary.capacity())
     } else {
-      @is_conclusion(mine, sent, base.summary.capacity())
+      true
     }
 }

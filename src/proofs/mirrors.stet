@@ -53,11 +53,13 @@ proof fn comparison_is_right(files: [FileNumber], first: Summary, sent: Summary,
       }
     }
   }
+}
 
+proof fn counts_bound_differences(files: [FileNumber], sent: Summary) {
+  require files.all_distinct(file => file)
   claim every truth: List<FileNumber> {
     if truth.all_distinct(file => file) and sent.describes(truth) {
-      (first.file_count - sent.file_count).abs()
-        <= not_in(files, truth).size + not_in(truth, files).size
+      (files.size - sent.file_count).abs() <= not_in(files, truth).size + not_in(truth, files).size
     }
   } by {
     reconcile.sizes_differ_by_surplus(files, truth)

@@ -19,14 +19,9 @@ spec fn Trial.is_sound(self, mine: [FileNumber], sent: Summary, capacity: Int) -
     }
 }
 
-spec fn are_sound(
-  trials: [Trial?],
-  mine: [FileNumber],
-  summaries: [Summary],
-  capacity: Int,
-) -> Bool {
-  trials.size == summaries.size and every i in 0..trials.size {
-    if trials[i] is some(trial) { trial.is_sound(mine, summaries[i], capacity) }
+spec fn Trials.are_sound(self, mine: [FileNumber], summaries: [Summary], capacity: Int) -> Bool {
+  @latest.size == summaries.size and every i in 0..@latest.size {
+    if @latest[i] is some(trial) { trial.is_sound(mine, summaries[i], capacity) }
   }
 }
 
