@@ -2,9 +2,10 @@
 import cli
 import io
 import printf
-import system
+import ./advice
 import ./file_list
 import ./mirrors
+import ./outcome { Trouble, exit_different, exit_ok, exit_too_short, exit_trouble, report }
 import ./reconcile
 import ./summary { FileNumber, Summary }
 import ./summary_file
@@ -42,14 +43,6 @@ Command is cli.Cli
 SummarizeOptions is cli.Cli { out as "-o --out SUMMARY", capacity as "-c --capacity N" }
 PlanOptions is cli.Cli { skip as "--skip DROPPED" }
 
-// The first three are as in diff.
-const exit_ok: u8 = 0
-const exit_different: u8 = 1
-const exit_trouble: u8 = 2
-const exit_too_short: u8 = 3
-
-data Trouble { message: Text }
-
 // Only `io.update` writes. It replaces a file whole, and takes turns with other runs.
 claim never uses files except [files.read, io.update]
 
@@ -70,10 +63,6 @@ fn report_bad_arguments(error: cli.Error) -> u8 {
   }
 
   cli.report(error)
-}
-
-fn report(exit_code: u8, message: Str) -> u8 {
-  io.report(exit_code, "missing-files: {system.unquoted_line(message)}")
 }
 
 fn run(command: Command) -> u8 {
@@ -219,13 +208,13 @@ fn compare(first_file: cli.File, second_file: cli.File) -> u8 {
     match reason {
       reconcile.TooShort { at_least } => {
         offered = [
-          Offer { name: first_file.text(), capacity: first.capacity() },
-          Offer { name: second_file.text(), capacity: second.capacity() },
+          advice.Offer { name: first_file.text(), capacity: first.capacity() },
+          advice.Offer { name: second_file.text(), capacity: second.capacity() },
         ]
-        return report(exit_too_short, advice(offered, at_least))
+        return report(exit_too_short, advice.for_too_short(offered, at_least))
       }
       reconcile.Inconsistent(_) => fail Trouble {
-        message: "the summaries are {inconsistency}. Make them again from the lists",
+        message: "the summaries are {advice.inconsistency}. Make them again from the lists",
       }
     }
   }
@@ -237,35 +226,6 @@ fn compare(first_file: cli.File, second_file: cli.File) -> u8 {
   } else {
     exit_different
   }
-}
-
-const inconsistency = "inconsistent, as when a file was added twice, or removed without being there"
-
-data Offer { name: Str, capacity: Size }
-
-// Recovering this many differences takes half a minute, and the time grows with their square.
-const max_suggested_capacity = 10_000
-
-fn advice(offered: [Offer], at_least: Size) -> Text {
-  finding = "the lists differ by at least {at_least.with_noun("file")}"
-  suggested = suggested_capacity(offered, at_least)
-    else return "{finding}. That many would be slow to recover, so send the lists instead"
-
-  too_short = offered.filter(offer => offer.capacity < at_least).map(offer => offer.name)
-  "a longer summary is needed, since {finding}. "
-    + "Make {too_short.join(" and ")} again with --capacity {suggested} or more"
-}
-
-// The true number of differences is unknown. Doubling finds it in a few rounds, but if one summary
-// may be long enough already, then only the other has to be made again.
-fn suggested_capacity(offered: [Offer], at_least: Size) -> Int? {
-  claim (result is none) == (at_least > 10_000)
-  claim if result is some(capacity) { at_least <= capacity <= 10_000 }
-
-  if at_least > max_suggested_capacity { return none }
-  long_enough = offered.first_where(offer => offer.capacity >= at_least)
-  wanted = long_enough?.capacity else max(2 * (at_least - 1), at_least)
-  min(wanted, max_suggested_capacity)
 }
 
 fn print_lacking(name: Str, files: [FileNumber]) { io.write_stdout(listing(name, files)) }
@@ -383,12 +343,13 @@ fn survey(mine: [FileNumber], named: [cli.File]) -> (List<Peer>, List<LeftOut>) 
     match finding {
       :worked_out(known) => peers.push(Peer { name, differing: known.differing })
       :inconsistent => {
-        message = "{name}: the summary is {inconsistency}. Make it again from its mirror's list"
+        message =
+          "{name}: the summary is {advice.inconsistency}. Make it again from its mirror's list"
         left_out.push(LeftOut { place, exit_code: exit_trouble, message })
       }
       :too_short(at_least) => {
-        offer = Offer { name, capacity: summaries[at].capacity() }
-        message = "{name}: {advice([offer], at_least)}"
+        offer = advice.Offer { name, capacity: summaries[at].capacity() }
+        message = "{name}: {advice.for_too_short([offer], at_least)}"
         left_out.push(LeftOut { place, exit_code: exit_too_short, message })
       }
     }
