@@ -10,6 +10,7 @@ import ./reconcile
 import ./summary { FileNumber, Summary }
 import ./summary_file
 import ./transfers { Peer, Plan }
+import ./watched_list { WatchedList, changed_meanwhile, watch, watch_all }
 
 // Finds the files that two mirrors lack, from a short summary of each.
 type Command =
@@ -79,7 +80,7 @@ fn run(command: Command) -> u8 {
   exit_ok
 }
 
-fn summarize(list: cli.FileOrDash, options: SummarizeOptions) {
+fn summarize(source: cli.FileOrDash, options: SummarizeOptions) {
   // What's summarized is all that was read, at the capacity that was asked for.
   claim before file_list.parse(text) { io.Reader.read_all returned text }
   claim before summary.summarize(listed, capacity) {
@@ -94,9 +95,8 @@ fn summarize(list: cli.FileOrDash, options: SummarizeOptions) {
 
   // An update from here on may be missing from the list, so saving over it could undo it.
   out_at_start = io.stat(options.out.path())
-  list_at_start = stat_of_list(list)
-  name = name_of_list(list)
-  files = read_list(list, list_at_start, :summarize)
+  list = watch(source, :summarize)
+  files = list.read()
   if refusal_of_saved(options.out) is not none { fail not_replaced(options.out) }
   encoded = summary_file.encode(summary.summarize(files, options.capacity))
   io.update(options.out.path(), existing => {
@@ -111,14 +111,12 @@ fn summarize(list: cli.FileOrDash, options: SummarizeOptions) {
       fail changed_meanwhile(options.out.text(), :summarize)
     }
 
-    // What was read may be part of one list and part of another. Checking this late gives a slow
-    // writer the most time to show itself.
-    if stat_of_list(list) != list_at_start { fail changed_meanwhile(name, :summarize) }
+    list.check_unchanged()
 
     // A pipe whose writer failed looks just like an empty mirror.
     if files.is_empty() and existing is some(saved) and counts_files(saved) {
       fail Trouble {
-        message: "{name}: the list is empty, so {options.out.text()} wasn't replaced. "
+        message: "{list.name()}: the list is empty, so {options.out.text()} wasn't replaced. "
           + "If the mirror really is empty, delete the summary first",
       }
     }
@@ -135,51 +133,6 @@ fn not_replaced(out: cli.File) -> Trouble {
 fn counts_files(saved: [u8]) -> Bool {
   held = summary_file.decode(saved) catch summary_file.Unreadable(_) { return false }
   held.file_count > 0
-}
-
-// The commands that read a list, and what becomes of their results.
-table ListCommand | outcome: Str {
-  summarize       | "saved"
-  plan            | "listed"
-}
-
-fn read_list(
-  list: cli.FileOrDash,
-  list_at_start: io.Stat?,
-  command: ListCommand,
-) -> List<FileNumber> {
-  claim if succeeds { file_list.parse returned result }
-
-  name = name_of_list(list)
-  contents = io.reader_or_stdin(list.path()).read_all()
-  file_list.parse(contents) catch e {
-    (line_number, problem) = match e {
-      file_list.BadLine(bad) =>
-        (bad.line_number, "expected a file number from 0 to {Int.max_value()}")
-      file_list.CutShort(cut) => {
-        // A whole list can look cut if it's rewritten as it's read.
-        if stat_of_list(list) != list_at_start { fail changed_meanwhile(name, command) }
-        (cut.line_number, "the list may be cut short. It needs a final line ending")
-      }
-    }
-
-    fail Trouble { message: "{name}: line {line_number}: {problem}" }
-  }
-}
-
-fn name_of_list(list: cli.FileOrDash) -> Text { list.file()?.text() else "standard input" }
-
-// This is none for standard input or a pipe, which are meant to be written while they're read.
-fn stat_of_list(list: cli.FileOrDash) -> io.Stat? {
-  stat = try io.stat(try list.path())
-  if stat.kind is :file { stat } else { none }
-}
-
-fn changed_meanwhile(name: Str, command: ListCommand) -> Trouble {
-  Trouble {
-    message: "{name}: it changed while {command.name} was running, "
-      + "so nothing was {command.outcome}. Try again",
-  }
 }
 
 fn compare(first_file: cli.File, second_file: cli.File) -> u8 {
@@ -235,23 +188,27 @@ fn listing(name: Str, files: [FileNumber]) -> Text {
   files.map(file => "{shown} lacks {file}\n").join("")
 }
 
-fn plan(list: cli.FileOrDash, named: [cli.File], skip_lists: [cli.FileOrDash]) -> u8 {
+fn plan(source: cli.FileOrDash, named: [cli.File], skip_sources: [cli.FileOrDash]) -> u8 {
   claim never uses files except [files.read]
 
   // The plan is for all of the list that was read, and there's none if it's refused.
   claim before file_list.parse(text) { io.Reader.read_all returned text }
   claim before mirrors.work_out(listed, _) {
-    file_list.parse returned listed and read_list(list) returned listed
+    file_list.parse returned listed and was_read_from(source, listed)
   }
 
   claim before transfers.plan(listed, _, _) {
-    file_list.parse returned listed and read_list(list) returned listed
+    file_list.parse returned listed and was_read_from(source, listed)
   }
 
   claim before io.write_stdout(_) { transfers.plan returned _ }
 
   // It skips just the files in the lists to skip, and there's no plan if one of those is refused.
-  claim before transfers.plan(_, _, skipped) { read_dropped(skip_lists) returned skipped }
+  claim before transfers.plan(_, _, skipped) {
+    any read_dropped(lists) returned dropped {
+      lists.map(list => list.source) == skip_sources and dropped == skipped
+    }
+  }
 
   // Nor is there one if a file that's named as a summary is found to be a list.
   claim before io.write_stdout(_) { not file_list.begins_as_list returned true }
@@ -261,24 +218,17 @@ fn plan(list: cli.FileOrDash, named: [cli.File], skip_lists: [cli.FileOrDash]) -
     any transfers.plan(_, known, _) returned made { io.printed() == plan_listing(made, known) }
   }
 
-  if ([list] + skip_lists).count(source => is_standard_input(source)) > 1 {
+  if ([source] + skip_sources).count(is_standard_input) > 1 {
     fail Trouble { message: "only one list can be read from standard input" }
   }
 
-  list_at_start = stat_of_list(list)
-  skip_lists_at_start = skip_lists.map(skip_list => stat_of_list(skip_list))
-  mine = read_list(list, list_at_start, :plan)
-  dropped = read_dropped(skip_lists, skip_lists_at_start)
+  my_list = watch(source, :plan)
+  skip_lists = watch_all(skip_sources, :plan)
+  mine = my_list.read()
+  dropped = read_dropped(skip_lists)
   (peers, left_out) = survey(mine, named)
   planned = transfers.plan(mine, peers, dropped)
-
-  // As in summarize, checking this late gives a slow writer the most time to show itself.
-  if stat_of_list(list) != list_at_start { fail changed_meanwhile(name_of_list(list), :plan) }
-  for at, skip_list in skip_lists {
-    if stat_of_list(skip_list) != skip_lists_at_start[at] {
-      fail changed_meanwhile(name_of_list(skip_list), :plan)
-    }
-  }
+  for list in [my_list] + skip_lists { list.check_unchanged() }
 
   // These come first, so that they're still seen if the plan's reader stops early.
   for mirror in left_out { _ = report(mirror.exit_code, mirror.message) }
@@ -286,23 +236,27 @@ fn plan(list: cli.FileOrDash, named: [cli.File], skip_lists: [cli.FileOrDash]) -
   plan_exit_code(planned, left_out)
 }
 
+spec fn was_read_from(source: cli.FileOrDash, listed: [FileNumber]) -> Bool {
+  any WatchedList.read(list) returned files { list.source == source and files == listed }
+}
+
 fn is_standard_input(list: cli.FileOrDash) -> Bool {
   list.file() is none or list.text() is "/dev/stdin" | "/dev/fd/0"
 }
 
-fn read_dropped(lists: [cli.FileOrDash], lists_at_start: [io.Stat?]) -> List<FileNumber> {
+fn read_dropped(lists: [WatchedList]) -> List<FileNumber> {
   claim if succeeds {
-    every list in lists { read_list(list) returned _ }
+    every list in lists { WatchedList.read(list) returned _ }
   }
 
   claim if succeeds {
     every file: FileNumber {
-      result.has(file) == any read_list returned files { files.has(file) }
+      result.has(file) == any WatchedList.read returned files { files.has(file) }
     }
   }
 
   var dropped = List<FileNumber>()
-  for at, list in lists { dropped.append(read_list(list, lists_at_start[at], :plan)) }
+  for list in lists { dropped.append(list.read()) }
   file_list.without_repeats(dropped)
 }
 
