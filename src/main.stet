@@ -5,6 +5,7 @@ import printf
 import ./advice
 import ./file_list
 import ./mirrors
+import ./named_summary { load, update }
 import ./outcome { Trouble, exit_different, exit_ok, exit_too_short, exit_trouble, report }
 import ./reconcile
 import ./summary { FileNumber, Summary }
@@ -97,15 +98,16 @@ fn summarize(source: cli.FileOrDash, options: SummarizeOptions) {
   out_at_start = io.stat(options.out.path())
   list = watch(source, :summarize)
   files = list.read()
-  if refusal_of_saved(options.out) is not none { fail not_replaced(options.out) }
+
+  // Checking now saves working out the summary, and reading the whole of a file that may be huge.
+  if named_summary.beginning_of(options.out) is some(beginning) {
+    check_replaceable(options.out, beginning)
+  }
+
   encoded = summary_file.encode(summary.summarize(files, options.capacity))
   io.update(options.out.path(), existing => {
-    // A slip such as naming the list as the output mustn't destroy it, even if it's only just come.
-    if existing is some(saved)
-        and not saved.is_empty()
-        and not summary_file.begins_as_summary(saved) {
-      fail not_replaced(options.out)
-    }
+    // The file may have come since, so this check of the same rule is the one that protects it.
+    if existing is some(saved) and not saved.is_empty() { check_replaceable(options.out, saved) }
 
     if io.stat(options.out.path()) != out_at_start {
       fail changed_meanwhile(options.out.text(), :summarize)
@@ -125,8 +127,12 @@ fn summarize(source: cli.FileOrDash, options: SummarizeOptions) {
   })
 }
 
-fn not_replaced(out: cli.File) -> Trouble {
-  Trouble { message: "{out.text()}: it isn't a summary, so it wasn't replaced" }
+// A file that has anything in it is replaced only if it's a summary, so that a slip such as naming
+// the list as the output can't destroy it.
+fn check_replaceable(out: cli.File, beginning: [u8]) {
+  if not summary_file.begins_as_summary(beginning) {
+    fail Trouble { message: "{out.text()}: it isn't a summary, so it wasn't replaced" }
+  }
 }
 
 // A damaged summary has no count to go by.
@@ -312,6 +318,14 @@ fn survey(mine: [FileNumber], named: [cli.File]) -> (List<Peer>, List<LeftOut>) 
   (peers, left_out.sorted_by(mirror => mirror.place))
 }
 
+data NamedList {}
+
+fn load_mirror(file: cli.File) -> Summary {
+  var opened = named_summary.open(file)
+  if opened.is_list() { fail NamedList {} }
+  opened.read()
+}
+
 fn plan_listing(planned: Plan, peers: [Peer]) -> Text {
   shown = peers.map(peer => printf.replace_control_chars(peer.name))
   planned.fetches.map(fetch => "fetch {fetch.file} from {shown[fetch.peer]}\n").join("")
@@ -324,61 +338,7 @@ fn plan_exit_code(planned: Plan, left_out: [LeftOut]) -> u8 {
   if planned.is_empty() { exit_ok } else { exit_different }
 }
 
-fn update(file: cli.File, change: pure fn(Summary) -> Summary fails summary.UpdateError) {
-  if refusal_of_saved(file) is some(reason) { fail unreadable(file.text(), reason) }
-  io.update(file.path(), existing => {
-    saved = existing else fail io.error(file.path(), :missing)
-    changed = change(decode(file.text(), saved)) catch summary.UpdateError(error) {
-      fail Trouble { message: "{file.text()}: {error.message}" }
-    }
-
-    summary_file.encode(changed)
-  })
-}
-
 fn show_info(file: cli.File) {
   shown = load(file)
   io.write_stdout("files: {shown.file_count}\ncapacity: {shown.capacity()}\n")
-}
-
-fn load(file: cli.File) -> Summary {
-  var reader = io.reader(file.path())
-  if early_refusal(edit reader) is some(reason) { fail unreadable(file.text(), reason) }
-  decode(file.text(), reader.read_all())
-}
-
-data NamedList {}
-
-// As `load`, but it tells a list from anything else that isn't a summary.
-fn load_mirror(file: cli.File) -> Summary {
-  var reader = io.reader(file.path())
-  if early_refusal(edit reader) is some(reason) {
-    if file_list.begins_as_list(() => reader.next()) { fail NamedList {} }
-    fail unreadable(file.text(), reason)
-  }
-
-  decode(file.text(), reader.read_all())
-}
-
-// A file that isn't a summary may be huge, so this only peeks at its first bytes.
-fn early_refusal(edit reader: io.Reader) -> summary_file.Unreadable? {
-  _ = reader.fill(summary_file.beginning_size)
-  summary_file.early_refusal(reader.buffered())
-}
-
-// `io.update` reads a file whole, so this comes before it. It leaves a missing or empty file to
-// that, and also a pipe, which might never be written to.
-fn refusal_of_saved(file: cli.File) -> summary_file.Unreadable? {
-  stat = try io.stat(file.path())
-  if stat.kind is not :file or stat.size == 0 { return none }
-  var reader = io.reader(file.path())
-  early_refusal(edit reader)
-}
-
-fn decode(name: Str, saved: [u8]) -> Summary {
-  summary_file.decode(saved) catch reason { fail unreadable(name, reason) }
-}
-
-fn unreadable(name: Str, reason: summary_file.Unreadable) -> Trouble {
-  Trouble { message: "{name}: {reason.message}" }
 }
