@@ -5,6 +5,8 @@ import server/scenarios {
   CommandResult, check_all_or_nothing, check_concurrent, read_file, read_file_bytes, run_command,
   start_command, write_file,
 }
+import ./summary { Summary }
+import ./summary_file
 
 fn with_tool(scene: fn()) {
   scenarios.run(
