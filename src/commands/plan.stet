@@ -2,12 +2,11 @@
 import cli
 import io
 import printf
-import ../advice
 import ../file_list
 import ../mirrors
-import ../named_summary
 import ../outcome { Trouble, exit_different, exit_ok, exit_too_short, exit_trouble, report }
-import ../summary { FileNumber, Summary }
+import ../summary { FileNumber }
+import ../survey { LeftOut }
 import ../transfers { Peer, Plan }
 import ../watched_list { WatchedList, watch, watch_all }
 
@@ -49,7 +48,7 @@ pub fn run(source: cli.FileOrDash, named: [cli.File], skip_sources: [cli.FileOrD
   skip_lists = watch_all(skip_sources, :plan)
   mine = my_list.read()
   dropped = read_dropped(skip_lists)
-  (peers, left_out) = survey(mine, named)
+  (peers, left_out) = survey.of_mirrors(mine, named)
   planned = transfers.plan(mine, peers, dropped)
   for list in [my_list] + skip_lists { list.check_unchanged() }
 
@@ -81,66 +80,6 @@ fn read_dropped(lists: [WatchedList]) -> List<FileNumber> {
   var dropped = List<FileNumber>()
   for list in lists { dropped.append(list.read()) }
   file_list.without_repeats(dropped)
-}
-
-// A mirror that couldn't be worked out, and its place among those that were named.
-data LeftOut { place: Size, exit_code: u8, message: Text }
-
-// Returns the mirrors that were worked out and those that weren't, each in the order of their
-// names.
-fn survey(mine: [FileNumber], named: [cli.File]) -> (List<Peer>, List<LeftOut>) {
-  proved require mine.is_sorted(), mine.all_distinct(file => file)
-
-  var summaries = List<Summary>(), places = List<Size>(), left_out = List<LeftOut>()
-  for place, file in named {
-    if named[..place].any(earlier => earlier.text() == file.text()) { continue }
-    loaded = load_mirror(file) catch e {
-      message = match e {
-        // Its files may be ones that I dropped, so a plan without it could fetch them.
-        NamedList(_) => fail Trouble {
-          message: "{file.text()}: it's a list, and not a summary. "
-            + "Each list to skip needs its own --skip",
-        }
-        Trouble(trouble) => trouble.message
-        io.Error(error) => error.unquoted()
-      }
-
-      left_out.push(LeftOut { place, exit_code: exit_trouble, message })
-      continue
-    }
-
-    summaries.push(loaded)
-    places.push(place)
-  }
-
-  var peers = List<Peer>()
-  for at, finding in mirrors.work_out(mine, summaries) {
-    place = places[at]
-    name = named[place].text()
-    match finding {
-      :worked_out(known) => peers.push(Peer { name, differing: known.differing })
-      :inconsistent => {
-        message =
-          "{name}: the summary is {advice.inconsistency}. Make it again from its mirror's list"
-        left_out.push(LeftOut { place, exit_code: exit_trouble, message })
-      }
-      :too_short(at_least) => {
-        offer = advice.Offer { name, capacity: summaries[at].capacity() }
-        message = "{name}: {advice.for_too_short([offer], at_least)}"
-        left_out.push(LeftOut { place, exit_code: exit_too_short, message })
-      }
-    }
-  }
-
-  (peers, left_out.sorted_by(mirror => mirror.place))
-}
-
-data NamedList {}
-
-fn load_mirror(file: cli.File) -> Summary {
-  var opened = named_summary.open(file)
-  if opened.is_list() { fail NamedList {} }
-  opened.read()
 }
 
 fn plan_listing(planned: Plan, peers: [Peer]) -> Text {
