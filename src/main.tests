@@ -21,6 +21,8 @@ fn expect_quiet(arguments: Str, input: Str = "") {
   expect run_command(arguments, input: input) == CommandResult {}
 }
 
+fn list_of(files: [Int]) -> Text { files.map(file => "{file}\n").join("") }
+
 fn refused(message: Str) -> CommandResult {
   CommandResult { exit_code: 2, stderr: "missing-files: {message}\n" }
 }
@@ -38,8 +40,7 @@ test "a list is summarized from a file or from standard input" with scenarios {
 
 test "bad input is refused, and nothing is saved" with scenarios {
   with_tool(() => {
-    expect run_command("summarize - -o a", input: "1\nx\n")
-      == refused("standard input: line 2: expected a file number from 0 to 9223372036854775807")
+    expect run_command("summarize - -o a", input: "1\nx\n") == bad_line("standard input", 2)
     expect run_command("summarize nothing -o a") == refused("nothing: no such file or folder")
     expect run_command("summarize a.txt -o a --capacity=-1").exit_code == 2
     expect read_file_bytes("a") is none
@@ -89,6 +90,10 @@ test "a saved summary with a larger capacity can still be used" with scenarios {
   })
 }
 
+fn bad_line(name: Str, line_number: Int) -> CommandResult {
+  refused("{name}: line {line_number}: expected a file number from 0 to 9223372036854775807")
+}
+
 fn cut_short(name: Str, line_number: Int) -> CommandResult {
   refused("{name}: line {line_number}: the list may be cut short. It needs a final line ending")
 }
@@ -104,7 +109,8 @@ test "a list that's cut in its last number isn't read as another file" with scen
   })
 }
 
-type ShortList = List<u16> where it.size <= 4
+type SmallNumber = Int where 0 <= it <= 65_535
+type ShortList = List<SmallNumber> where it.size <= 4
 
 table LineEnding | text: Str {
   plain          | "\n"
@@ -137,7 +143,7 @@ test "wherever a list is cut, only its whole lines can be summarized" (
       whole_lines = left.count(byte => byte == '\n')
       if left.last() == '\n' {
         listed = files[..whole_lines.ceil_div(ending.text.count("\n"))]
-        expect_quiet("summarize - -o plain -c 0", input: listed.map(file => "{file}\n").join(""))
+        make_summary("plain", listed, 0)
         expect outcome == CommandResult {} and read_file_bytes("old") == read_file_bytes("plain")
       } else {
         name = if is_piped { "standard input" } else { "cut.txt" }
@@ -210,7 +216,7 @@ type Existing = nothing | empty_file | whole | damaged | all_removed
 // Leaves `out` in that state, by way of a summary of `held`.
 fn prepare_out(existing: Existing, held: ShortList) {
   if existing == :nothing { return }
-  expect_quiet("summarize - -o out", input: held.map(file => "{file}\n").join(""))
+  expect_quiet("summarize - -o out", input: list_of(held))
   saved = read_file_bytes("out") else panic("it was just saved")
   match existing {
     :nothing | :whole => {}
@@ -286,10 +292,14 @@ test "each side is told what it lacks" with scenarios {
   })
 }
 
+fn longer_is_needed(at_least: Str, names: Str, capacity: Int) -> Text {
+  "a longer summary is needed, since the lists differ by at least {at_least}. Make {names} again with --capacity {capacity} or more"
+}
+
 fn asks(at_least: Str, names: Str, capacity: Int) -> CommandResult {
   CommandResult {
     exit_code: 3,
-    stderr: "missing-files: a longer summary is needed, since the lists differ by at least {at_least}. Make {names} again with --capacity {capacity} or more\n",
+    stderr: "missing-files: {longer_is_needed(at_least, names, capacity)}\n",
   }
 }
 
@@ -314,7 +324,7 @@ fn asks_for_lists(at_least: Str) -> CommandResult {
   }
 }
 
-fn numbers_up_to(last: Size) -> Text { List.filled_by(last, index => "{index + 1}\n").join("") }
+fn numbers_up_to(last: Size) -> Text { list_of(List.filled_by(last, index => index + 1)) }
 
 test "mirrors that are far apart are told to send the lists" with scenarios {
   with_tool(() => {
@@ -395,35 +405,49 @@ test "a file that's added during a rebuild stays in the summary" with scenarios 
   })
 }
 
-// `summarize` is paused before each of its file operations in turn, while the list is rewritten.
-fn expect_one_of_the_lists(earlier: Str, later: Str) {
-  expect_quiet("summarize - -o earlier -c 0", input: earlier)
-  expect_quiet("summarize - -o later -c 0", input: later)
+// Runs the command once for each of its file operations, after `prepare`. It's paused before that
+// operation while `interfere` runs. `check` gets both results, but the last run is left alone, so
+// its second is none.
+fn interfere_at_each_operation<T>(
+  arguments: Str,
+  prepare: fn(),
+  interfere: concurrent fn() -> T,
+  check: fn(CommandResult, T?),
+) {
   for operation in 1..Int.max_value() {
-    write_file("a.txt", earlier)
-    write_file("a", "")
-    (outcome, rewritten) = sim.pause_at_file_operation(
-      operation,
-      2s,
-      () => run_command("summarize a.txt -o a -c 0"),
-      _ => write_file("a.txt", later),
-    )
-
-    saved = read_file_bytes("a")
-    if outcome == CommandResult {} {
-      expect saved == read_file_bytes("earlier") or saved == read_file_bytes("later")
-    } else {
-      expect rewritten is not none and read_file("a") == ""
-      expect outcome == refused("a.txt: {gave_way}")
-        or (later.size < earlier.size and outcome == refused("a.txt: it's busy"))
-    }
-
-    if rewritten is none { break }
+    prepare()
+    (outcome, interfered) =
+      sim.pause_at_file_operation(operation, 2s, () => run_command(arguments), _ => interfere())
+    check(outcome, interfered)
+    if interfered is none { break }
   }
 }
 
+fn expect_summary_of_either(earlier: Str, later: Str) {
+  expect_quiet("summarize - -o earlier -c 0", input: earlier)
+  expect_quiet("summarize - -o later -c 0", input: later)
+  interfere_at_each_operation(
+    "summarize a.txt -o a -c 0",
+    prepare: () => {
+      write_file("a.txt", earlier)
+      write_file("a", "")
+    },
+    interfere: () => write_file("a.txt", later),
+    check: (outcome, rewritten) => {
+      saved = read_file_bytes("a")
+      if outcome == CommandResult {} {
+        expect saved == read_file_bytes("earlier") or saved == read_file_bytes("later")
+      } else {
+        expect rewritten is not none and read_file("a") == ""
+        expect outcome == refused("a.txt: {gave_way}")
+          or (later.size < earlier.size and outcome == refused("a.txt: it's busy"))
+      }
+    },
+  )
+}
+
 test "a list that's rewritten while it's read isn't taken for a third list" with scenarios {
-  with_tool(() => expect_one_of_the_lists("1\n2\n", "10\n200\n"))
+  with_tool(() => expect_summary_of_either("1\n2\n", "10\n200\n"))
 }
 
 test "whatever a list is rewritten to, only a list that was there is summarized" (
@@ -431,12 +455,7 @@ test "whatever a list is rewritten to, only a list that was there is summarized"
   later: ShortList,
 ) with scenarios {
   set_time_limit(300s)
-  with_tool(
-    () => expect_one_of_the_lists(
-      earlier.map(file => "{file}\n").join(""),
-      later.map(file => "{file}\n").join(""),
-    )
-  )
+  with_tool(() => expect_summary_of_either(list_of(earlier), list_of(later)))
 }
 
 test "whatever fails, the summary is the old one or the new one" with scenarios {
@@ -459,7 +478,7 @@ const few_files: List<Int> = [0, 1, 2, 10, 1_000_000, 1 << 32, 1 << 62, Int.max_
 data ModelMirror { name: Text, held: List<Int>, capacity: Int }
 
 // The list has every file twice.
-fn ModelMirror.list(self) -> Text { (@held + @held).map(file => "{file}\n").join("") }
+fn ModelMirror.list(self) -> Text { list_of(@held + @held) }
 
 fn ModelMirror.rebuild(self) {
   expect_quiet("summarize - -o {@name} -c {@capacity}", input: @list())
@@ -526,42 +545,40 @@ test "the commands agree with two plain lists" (steps: Steps) with scenarios {
 
 type Changes = List<Slot> where it.size <= 3
 
-// The rebuild is paused before each of its file operations in turn, while the mirror changes.
 test "however a rebuild and updates overlap, the summary ends up true to the list" (
   changes: Changes,
 ) with scenarios {
   set_time_limit(300s)
+  earlier = ModelMirror { name: "east", held: [1, 0], capacity: 3 }
   with_tool(() => {
-    for operation in 1..Int.max_value() {
-      var mirror = ModelMirror { name: "east", held: [1, 0], capacity: 3 }
-      write_file("east.txt", mirror.list())
-      mirror.rebuild()
-      (rebuild, changed) = sim.pause_at_file_operation(
-        operation,
-        2s,
-        () => run_command("summarize east.txt -o east -c 4"),
-        _ => {
-          var later = copy mirror
-          for slot in changes { later.toggle(slot) }
-          later
-        },
-      )
+    interfere_at_each_operation(
+      "summarize east.txt -o east -c 4",
+      prepare: () => {
+        write_file("east.txt", earlier.list())
+        earlier.rebuild()
+      },
+      interfere: () => {
+        var later = copy earlier
+        for slot in changes { later.toggle(slot) }
+        later
+      },
+      check: (rebuild, changed) => {
+        // It may give way to an update, but then it has to say so.
+        if changes.is_empty() or changed is none { expect rebuild == CommandResult {} }
+        var mirror = copy (changed else earlier)
+        list_shrank = mirror.list().size < earlier.list().size
+        if rebuild == CommandResult {} {
+          mirror.capacity = 4
+        } else if not (list_shrank and rebuild == refused("east.txt: it's busy")) {
+          expect rebuild == refused("east: {gave_way}")
+            or rebuild == refused("east.txt: {gave_way}")
+        }
 
-      // It may give way to an update, but then it has to say so.
-      if changes.is_empty() or changed is none { expect rebuild == CommandResult {} }
-      list_shrank = changed is some(later) and later.list().size < mirror.list().size
-      mirror = changed else mirror
-      if rebuild == CommandResult {} {
-        mirror.capacity = 4
-      } else if not (list_shrank and rebuild == refused("east.txt: it's busy")) {
-        expect rebuild == refused("east: {gave_way}") or rebuild == refused("east.txt: {gave_way}")
-      }
-
-      saved = read_file_bytes("east")
-      mirror.rebuild()
-      expect saved == read_file_bytes("east")
-      if changed is none { break }
-    }
+        saved = read_file_bytes("east")
+        mirror.rebuild()
+        expect saved == read_file_bytes("east")
+      },
+    )
   })
 }
 
@@ -583,14 +600,12 @@ test "no command uses or updates a summary that has a changed byte" (position: u
   })
 }
 
-fn list_of(files: [Int]) -> Text { files.map(file => "{file}\n").join("") }
-
 fn make_summary(name: Str, files: [Int], capacity: Int) {
   expect_quiet("summarize - -o {name} -c {capacity}", input: list_of(files))
 }
 
 fn left_out_as_short(name: Str, at_least: Int, capacity: Int) -> Text {
-  "missing-files: {name}: a longer summary is needed, since the lists differ by at least {at_least.with_noun("file")}. Make {name} again with --capacity {capacity} or more\n"
+  "missing-files: {name}: {longer_is_needed("{at_least.with_noun("file")}", name, capacity)}\n"
 }
 
 fn left_out_as_inconsistent(name: Str) -> Text {
@@ -670,8 +685,7 @@ test "each summary that can't be read is reported once, in my order" with scenar
 test "there's no plan without my whole list and a summary's name" with scenarios {
   with_three_mirrors(() => {
     expect run_command("plan - west gone", input: "2\n3\n4\n9\n2") == cut_short("standard input", 5)
-    expect run_command("plan - west", input: "2\nx\n")
-      == refused("standard input: line 2: expected a file number from 0 to 9223372036854775807")
+    expect run_command("plan - west", input: "2\nx\n") == bad_line("standard input", 2)
     expect run_command("plan nothing west") == refused("nothing: no such file or folder")
     unnamed = run_command("plan mine.txt")
     expect unnamed.exit_code == 2 and unnamed.stdout == ""
@@ -816,25 +830,24 @@ fn changed_during_plan(name: Str) -> CommandResult {
   refused("{name}: it changed while plan was running, so nothing was listed. Try again")
 }
 
-// `plan` is paused before each of its file operations in turn, while the list is rewritten.
+// The list in the file `name` is rewritten while the plan is made.
+fn expect_plan_for_either(arguments: Str, name: Str, earlier: Str, later: Str) {
+  plans = [earlier, later].map(input => run_command(arguments.replace(name, "-"), input: input))
+  interfere_at_each_operation(
+    arguments,
+    prepare: () => write_file(name, earlier),
+    interfere: () => write_file(name, later),
+    check: (outcome, rewritten) => {
+      expect plans.has(outcome) or (rewritten is not none and outcome == changed_during_plan(name))
+    },
+  )
+}
+
 test "a list that's rewritten while it's read isn't planned for as a third list" with scenarios {
-  (earlier, later) = ("1\n2\n", each("10\n200\n", "100\n2\n"))
+  later = each("10\n200\n", "100\n2\n")
   with_tool(() => {
     make_summary("west", [2, 200], 4)
-    plans = [run_command("plan - west", input: earlier), run_command("plan - west", input: later)]
-    gave_up = changed_during_plan("a.txt")
-    for operation in 1..Int.max_value() {
-      write_file("a.txt", earlier)
-      (outcome, rewritten) = sim.pause_at_file_operation(
-        operation,
-        2s,
-        () => run_command("plan a.txt west"),
-        _ => write_file("a.txt", later),
-      )
-
-      expect plans.has(outcome) or (rewritten is not none and outcome == gave_up)
-      if rewritten is none { break }
-    }
+    expect_plan_for_either("plan a.txt west", "a.txt", "1\n2\n", later)
   })
 }
 
@@ -851,6 +864,8 @@ fn with_dropped_files(scene: fn()) {
   with_tool(() => {
     write_file("mine.txt", "1\n2\n3\n")
     write_file("dropped.txt", "8\n\n 7\r\n8\n")
+    write_file("dropped/7.txt", "7\n")
+    write_file("dropped/8.txt", "8\n")
     write_file("none.txt", "")
     make_summary("west", [2, 3, 7, 8, 9], 100)
     make_summary("north", [1, 2, 3, 7, 8], 100)
@@ -896,20 +911,18 @@ test "there's no plan without the whole list of files to skip" with scenarios {
     write_file("short.txt", "7\n8")
     expect run_command("plan mine.txt west --skip short.txt") == cut_short("short.txt", 2)
     expect run_command("plan mine.txt west gone --skip -", input: "7\nx\n")
-      == refused("standard input: line 2: expected a file number from 0 to 9223372036854775807")
+      == bad_line("standard input", 2)
     expect run_command("plan mine.txt west --skip nothing")
       == refused("nothing: no such file or folder")
     for arguments in ["plan - west --skip -", "plan mine.txt west --skip - --skip -"] {
-      expect run_command(arguments, input: "1\n2\n3\n")
-        == refused("only one list can be read from standard input")
+      expect run_command(arguments, input: "1\n2\n3\n") == stdin_twice()
     }
   })
 }
 
 test "a second --skip adds to the first" with scenarios {
   with_dropped_files(() => {
-    write_file("broken.txt", "8\n")
-    expect_quiet("plan mine.txt north --skip broken.txt --skip - --skip none.txt", input: "7\n")
+    expect_quiet("plan mine.txt north --skip dropped/8.txt --skip - --skip none.txt", input: "7\n")
     expect run_command("plan mine.txt north --skip nothing --skip dropped.txt")
       == refused("nothing: no such file or folder")
   })
@@ -936,22 +949,13 @@ test "there's no plan if one list changes while another is awaited" with scenari
 // The two lists are the same size, and a mix of them would skip 7 and 9, or just 8.
 test "files to skip that are rewritten while they're read aren't taken as a third list"
     with scenarios {
-  (earlier, later) = ("7\n8\n", "8\n9\n")
   with_dropped_files(() => {
-    plans = [earlier, later].map(input => run_command("plan mine.txt west --skip -", input: input))
-    for operation in 1..Int.max_value() {
-      write_file("dropped.txt", earlier)
-      (outcome, rewritten) = sim.pause_at_file_operation(
-        operation,
-        2s,
-        () => run_command("plan mine.txt west --skip dropped.txt"),
-        _ => write_file("dropped.txt", later),
-      )
-
-      expect plans.has(outcome)
-        or (rewritten is not none and outcome == changed_during_plan("dropped.txt"))
-      if rewritten is none { break }
-    }
+    expect_plan_for_either(
+      "plan mine.txt west --skip dropped.txt",
+      "dropped.txt",
+      "7\n8\n",
+      "8\n9\n",
+    )
   })
 }
 
@@ -963,44 +967,30 @@ test "the help shows --skip" with scenarios {
   })
 }
 
-// I hold files 1 to 4 and west holds 2 to 7, of which I dropped 5 and 7.
-fn with_two_dropped_lists(scene: fn()) {
-  with_tool(() => {
-    write_file("mine.txt", "1\n2\n3\n4\n")
-    write_file("dropped/a.txt", "5\n")
-    write_file("dropped/b.txt", "7\n")
-    make_summary("west.summary", [2, 3, 4, 5, 6, 7], 100)
-    scene()
-  })
-}
-
 fn list_as_summary(name: Str) -> CommandResult {
   refused("{name}: it's a list, and not a summary. Each list to skip needs its own --skip")
 }
 
 test "a second list after one --skip isn't taken for a mirror" with scenarios {
-  with_two_dropped_lists(() => {
-    expect run_command("plan mine.txt west.summary --skip dropped/a.txt dropped/b.txt")
-      == list_as_summary("dropped/b.txt")
-    expect run_command("plan mine.txt west.summary --skip dropped/a.txt --skip dropped/b.txt")
-      == CommandResult {
-        exit_code: 1,
-        stdout: "fetch 6 from west.summary\nsend 1 to west.summary\n",
-      }
+  with_dropped_files(() => {
+    expect run_command("plan mine.txt west --skip dropped/7.txt dropped/8.txt")
+      == list_as_summary("dropped/8.txt")
+    expect run_command("plan mine.txt west --skip dropped/7.txt --skip dropped/8.txt")
+      == CommandResult { exit_code: 1, stdout: "fetch 9 from west\nsend 1 to west\n" }
   })
 }
 
 test "a list is told from another bad summary by its first line" with scenarios {
-  with_two_dropped_lists(() => {
+  with_dropped_files(() => {
     write_file("odd.txt", "\u{feff}\r\n 6 \r\nseven\r\n")
-    expect run_command("plan mine.txt odd.txt west.summary") == list_as_summary("odd.txt")
+    expect run_command("plan mine.txt odd.txt west") == list_as_summary("odd.txt")
 
     write_file("page.summary", "404 Not Found\n7\n")
     write_file("empty.summary", "")
-    expect run_command("plan mine.txt page.summary empty.summary west.summary --skip dropped/a.txt")
+    expect run_command("plan mine.txt page.summary empty.summary west --skip dropped/7.txt")
       == CommandResult {
         exit_code: 2,
-        stdout: "fetch 6 from west.summary\nfetch 7 from west.summary\nsend 1 to west.summary\n",
+        stdout: "fetch 8 from west\nfetch 9 from west\nsend 1 to west\n",
         stderr: "missing-files: page.summary: it isn't a summary\n"
           + "missing-files: empty.summary: it isn't a summary\n",
       }
@@ -1009,11 +999,11 @@ test "a list is told from another bad summary by its first line" with scenarios 
 
 test "only the first list that's named as a summary is reported, after my own lists"
     with scenarios {
-  with_two_dropped_lists(() => {
-    expect run_command("plan mine.txt gone dropped/b.txt west.summary dropped/a.txt")
-      == list_as_summary("dropped/b.txt")
-    expect run_command("plan - dropped/b.txt", input: "1") == cut_short("standard input", 1)
-    expect run_command("plan mine.txt dropped/b.txt --skip gone")
+  with_dropped_files(() => {
+    expect run_command("plan mine.txt gone dropped/8.txt west dropped/7.txt")
+      == list_as_summary("dropped/8.txt")
+    expect run_command("plan - dropped/8.txt", input: "1") == cut_short("standard input", 1)
+    expect run_command("plan mine.txt dropped/8.txt --skip gone")
       == refused("gone: no such file or folder")
   })
 }
@@ -1048,13 +1038,13 @@ test "wherever a file is named as a summary, it stops the plan just if it's a li
   has_skip: Bool,
 ) with scenarios {
   text = pieces.map(piece => piece.text.repeat(piece.times)).join("")
-  var names: List<Text> = ["gone", "west.summary"]
+  var names: List<Text> = ["gone", "west"]
   names.insert(Int(place) % 3, "other")
-  arguments = "plan mine.txt {names.join(" ")}{if has_skip { " --skip dropped/a.txt" } else { "" }}"
-  with_two_dropped_lists(() => {
+  arguments = "plan mine.txt {names.join(" ")}{if has_skip { " --skip dropped/7.txt" } else { "" }}"
+  with_dropped_files(() => {
     write_file("other", if text.starts_with("MFSS") { "MFSS" } else { "" })
     left_out = run_command(arguments)
-    expect left_out.stdout.contains("fetch 7 from west.summary")
+    expect left_out.stdout.contains("fetch 8 from west")
 
     write_file("other", text)
     expect run_command(arguments)
@@ -1066,11 +1056,11 @@ fn stdin_twice() -> CommandResult { refused("only one list can be read from stan
 
 test "standard input isn't read for two lists under two names" with scenarios {
   (arguments, input) = each(
-    ("plan - west.summary --skip /dev/stdin", "1\n2\n3\n4\n"),
-    ("plan /dev/stdin west.summary --skip -", "5\n"),
-    ("plan mine.txt west.summary --skip - --skip /dev/fd/0", "5\n"),
+    ("plan - west --skip /dev/stdin", "1\n2\n3\n"),
+    ("plan /dev/stdin west --skip -", "7\n"),
+    ("plan mine.txt west --skip - --skip /dev/fd/0", "7\n"),
   )
-  with_two_dropped_lists(() => { expect run_command(arguments, input: input) == stdin_twice() })
+  with_dropped_files(() => { expect run_command(arguments, input: input) == stdin_twice() })
 }
 
 test "two maintainers summarize, update, compare and plan" with scenarios {
