@@ -1,31 +1,16 @@
-// These tests run the real main on a simulated machine.
-import sim
+// Tests of the commands.
 import tasks
 import server/scenarios {
   CommandResult, check_all_or_nothing, check_concurrent, read_file, read_file_bytes, run_command,
   start_command, write_file,
 }
+import ./command_helpers {
+  Changes, ShortList, Slot, asks, bad_line, cut_short, expect_quiet, few_files, gave_way,
+  interfere_at_each_operation, left_out_as_inconsistent, left_out_as_short, list_of, make_summary,
+  refused, summary_of_b, with_dropped_files, with_three_mirrors, with_tool,
+}
 import ./summary { Summary }
 import ./summary_file
-
-fn with_tool(scene: fn()) {
-  scenarios.run(
-    main,
-    autostart: false,
-    files: [("a.txt", "1\n2\n3\n5\n"), ("b.txt", "8\n3\n2\n")],
-    scene,
-  )
-}
-
-fn expect_quiet(arguments: Str, input: Str = "") {
-  expect run_command(arguments, input: input) == CommandResult {}
-}
-
-fn list_of(files: [Int]) -> Text { files.map(file => "{file}\n").join("") }
-
-fn refused(message: Str) -> CommandResult {
-  CommandResult { exit_code: 2, stderr: "missing-files: {message}\n" }
-}
 
 test "a list is summarized from a file or from standard input" with scenarios {
   with_tool(() => {
@@ -90,14 +75,6 @@ test "a saved summary with a larger capacity can still be used" with scenarios {
   })
 }
 
-fn bad_line(name: Str, line_number: Int) -> CommandResult {
-  refused("{name}: line {line_number}: expected a file number from 0 to 9223372036854775807")
-}
-
-fn cut_short(name: Str, line_number: Int) -> CommandResult {
-  refused("{name}: line {line_number}: the list may be cut short. It needs a final line ending")
-}
-
 test "a list that's cut in its last number isn't read as another file" with scenarios {
   with_tool(() => {
     write_file("east.txt", "1\n2\n123\n")
@@ -108,9 +85,6 @@ test "a list that's cut in its last number isn't read as another file" with scen
     expect read_file_bytes("east") == before
   })
 }
-
-type SmallNumber = Int where 0 <= it <= 65_535
-type ShortList = List<SmallNumber> where it.size <= 4
 
 table LineEnding | text: Str {
   plain          | "\n"
@@ -170,11 +144,6 @@ fn expect_kept(contents: [u8]) {
 
 test "notes that begin with a summary's marker aren't overwritten" with scenarios {
   with_tool(() => expect_kept("MFSS mirror: contacts and sync times\n"))
-}
-
-fn summary_of_b() -> List<u8> {
-  expect_quiet("summarize b.txt -o b")
-  read_file_bytes("b") else panic("it was just saved")
 }
 
 test "no text is overwritten, however much it begins like a summary" (shared: u8, rest: Text)
@@ -292,17 +261,6 @@ test "each side is told what it lacks" with scenarios {
   })
 }
 
-fn longer_is_needed(at_least: Str, names: Str, capacity: Int) -> Text {
-  "a longer summary is needed, since the lists differ by at least {at_least}. Make {names} again with --capacity {capacity} or more"
-}
-
-fn asks(at_least: Str, names: Str, capacity: Int) -> CommandResult {
-  CommandResult {
-    exit_code: 3,
-    stderr: "missing-files: {longer_is_needed(at_least, names, capacity)}\n",
-  }
-}
-
 test "a longer summary is asked for, and no file is listed" with scenarios {
   with_tool(() => {
     expect_quiet("summarize a.txt -o a -c 2")
@@ -373,8 +331,6 @@ test "a summary that's missing, damaged or wrongly updated gives no answer" with
   })
 }
 
-const gave_way = "it changed while summarize was running, so nothing was saved. Try again"
-
 table Use | arguments: Str {
   rebuild | "summarize b.txt -o a -c 2"
   add     | "add a 9"
@@ -403,24 +359,6 @@ test "a file that's added during a rebuild stays in the summary" with scenarios 
     expect run_command("compare a b")
       == CommandResult { exit_code: 1, stdout: "b lacks 1\nb lacks 5\n" }
   })
-}
-
-// Runs the command once for each of its file operations, after `prepare`. It's paused before that
-// operation while `interfere` runs. `check` gets both results, but the last run is left alone, so
-// its second is none.
-fn interfere_at_each_operation<T>(
-  arguments: Str,
-  prepare: fn(),
-  interfere: concurrent fn() -> T,
-  check: fn(CommandResult, T?),
-) {
-  for operation in 1..Int.max_value() {
-    prepare()
-    (outcome, interfered) =
-      sim.pause_at_file_operation(operation, 2s, () => run_command(arguments), _ => interfere())
-    check(outcome, interfered)
-    if interfered is none { break }
-  }
 }
 
 fn expect_summary_of_either(earlier: Str, later: Str) {
@@ -467,13 +405,9 @@ test "whatever fails, the summary is the old one or the new one" with scenarios 
 }
 
 type Mirror = east | west
-type Slot = Int where 0 <= it < 8
 type SmallCapacity = Int where 0 <= it <= 9
 type Step = toggle(Mirror, Slot) | rebuild(Mirror, SmallCapacity)
 type Steps = List<Step> where it.size <= 10
-
-// With so few files, the mirrors often share one, and the same one comes and goes.
-const few_files: List<Int> = [0, 1, 2, 10, 1_000_000, 1 << 32, 1 << 62, Int.max_value()]
 
 data ModelMirror { name: Text, held: List<Int>, capacity: Int }
 
@@ -543,8 +477,6 @@ test "the commands agree with two plain lists" (steps: Steps) with scenarios {
   })
 }
 
-type Changes = List<Slot> where it.size <= 3
-
 test "however a rebuild and updates overlap, the summary ends up true to the list" (
   changes: Changes,
 ) with scenarios {
@@ -597,29 +529,6 @@ test "no command uses or updates a summary that has a changed byte" (position: u
     }
 
     expect read_file_bytes("b") == damaged
-  })
-}
-
-fn make_summary(name: Str, files: [Int], capacity: Int) {
-  expect_quiet("summarize - -o {name} -c {capacity}", input: list_of(files))
-}
-
-fn left_out_as_short(name: Str, at_least: Int, capacity: Int) -> Text {
-  "missing-files: {name}: {longer_is_needed("{at_least.with_noun("file")}", name, capacity)}\n"
-}
-
-fn left_out_as_inconsistent(name: Str) -> Text {
-  "missing-files: {name}: the summary is inconsistent, as when a file was added twice, or removed without being there. Make it again from its mirror's list\n"
-}
-
-// West is within its capacity of my list, north only of west, and south of none of them.
-fn with_three_mirrors(scene: fn()) {
-  with_tool(() => {
-    write_file("mine.txt", "10\n1\n2\n3\n4\n2\n")
-    make_summary("west", [2, 3, 4, 9, 20], 4)
-    make_summary("north", [2, 3, 9, 20, 100], 2)
-    make_summary("south", [1, 2, 3, 7, 9], 3)
-    scene()
   })
 }
 
@@ -856,20 +765,6 @@ test "a plan sees a summary as it was before an update or after it" with scenari
   with_tool(() => {
     expect_quiet("summarize a.txt -o a -c 2")
     check_concurrent("plan a.txt a", write.arguments)
-  })
-}
-
-// I dropped 7 and 8, which both mirrors hold. West also has 9, and lacks 1.
-fn with_dropped_files(scene: fn()) {
-  with_tool(() => {
-    write_file("mine.txt", "1\n2\n3\n")
-    write_file("dropped.txt", "8\n\n 7\r\n8\n")
-    write_file("dropped/7.txt", "7\n")
-    write_file("dropped/8.txt", "8\n")
-    write_file("none.txt", "")
-    make_summary("west", [2, 3, 7, 8, 9], 100)
-    make_summary("north", [1, 2, 3, 7, 8], 100)
-    scene()
   })
 }
 
