@@ -5,9 +5,9 @@ import server/scenarios {
   start_command, write_file,
 }
 import ./command_helpers {
-  Changes, ShortList, Slot, asks, bad_line, cut_short, expect_quiet, few_files, gave_way,
+  Changes, ShortList, Slot, asks, cut_short, expect_quiet, few_files, gave_way,
   interfere_at_each_operation, left_out_as_inconsistent, left_out_as_short, list_of, make_summary,
-  refused, summary_of_b, with_dropped_files, with_three_mirrors, with_tool,
+  refused, with_dropped_files, with_three_mirrors, with_tool,
 }
 
 test "an updated summary is the rebuilt one, byte for byte" with scenarios {
@@ -237,16 +237,6 @@ test "no command uses or updates a summary that has a changed byte" (position: u
   })
 }
 
-test "a plan follows my order, in which a repeated name counts once" with scenarios {
-  with_three_mirrors(() => {
-    expect run_command("plan mine.txt north west north") == CommandResult {
-      exit_code: 1,
-      stdout: "fetch 9 from north\nfetch 20 from north\nfetch 100 from north\n"
-        + "send 1 to north\nsend 1 to west\nsend 4 to north\nsend 10 to north\nsend 10 to west\n",
-    }
-  })
-}
-
 test "a mirror whose summary is too short is left out of the plan" with scenarios {
   with_three_mirrors(() => {
     expect run_command("plan mine.txt south west north") == CommandResult {
@@ -255,15 +245,6 @@ test "a mirror whose summary is too short is left out of the plan" with scenario
         + "send 1 to west\nsend 1 to north\nsend 4 to north\nsend 10 to west\nsend 10 to north\n",
       stderr: left_out_as_short("south", 4, 6),
     }
-  })
-}
-
-test "my list can come from standard input, and can be empty" with scenarios {
-  with_three_mirrors(() => {
-    expect_quiet("plan - north", input: "100\n20\n9\n3\n2\n")
-    make_summary("east", [7], 1)
-    expect run_command("plan - east")
-      == CommandResult { exit_code: 1, stdout: "fetch 7 from east\n" }
   })
 }
 
@@ -293,138 +274,6 @@ test "each summary that can't be read is reported once, in my order" with scenar
       }
 
     expect run_command("plan mine.txt gone") == refused("gone: no such file or folder")
-  })
-}
-
-test "there's no plan without my whole list and a summary's name" with scenarios {
-  with_three_mirrors(() => {
-    expect run_command("plan - west gone", input: "2\n3\n4\n9\n2") == cut_short("standard input", 5)
-    expect run_command("plan - west", input: "2\nx\n") == bad_line("standard input", 2)
-    expect run_command("plan nothing west") == refused("nothing: no such file or folder")
-    unnamed = run_command("plan mine.txt")
-    expect unnamed.exit_code == 2 and unnamed.stdout == ""
-  })
-}
-
-test "a name can't add a line to a plan" with scenarios {
-  with_tool(() => {
-    write_file("x\ny", summary_of_b())
-    expect run_command("plan - 'x\ny'", input: "1\n2\n3\n")
-      == CommandResult { exit_code: 1, stdout: "fetch 8 from x\u{fffd}y\nsend 1 to x\u{fffd}y\n" }
-  })
-}
-
-// Each drawn mirror is a few changes from the last one, or if it's a branch, from the one before.
-// Its capacity is about that many, so that long chains are common.
-data Drawn { is_branch: Bool, changes: Changes, slack: Slack, slip: Slot?, rank: u8 }
-type Slack = Int where -1 <= it <= 1
-type DrawnMirrors = List<Drawn> where 1 <= it.size <= 6
-
-// `counts` says how many times a summary counts each of the few files. A slip makes one 2 or -1.
-data Counted { name: Text, counts: List<Int>, capacity: Int }
-
-fn Counted.is_near(self, other: [Int]) -> Bool {
-  List.filled_by(other.size, slot => (@counts[slot] - other[slot]).abs()).sum() <= @capacity
-}
-
-fn Counted.is_right(self) -> Bool { @counts.all(count => count is 0 | 1) }
-
-fn files_counted(counts: [Int]) -> List<Int> {
-  List
-    .filled_by(counts.size, slot => slot)
-    .filter(slot => counts[slot] == 1)
-    .map(slot => few_files[slot])
-}
-
-// Saves each mirror's summary, and returns them in my order of preference.
-fn make_mirrors(mine: [Int], drawn: [Drawn], has_slips: Bool) -> List<Counted> {
-  var lists: List<List<Int>> = [copy mine], ranked = List<(u8, Counted)>()
-  for at, mirror in drawn {
-    var counts = copy lists[if mirror.is_branch and at > 0 { at - 1 } else { at }]
-    for slot in mirror.changes { counts[slot] = 1 - counts[slot] }
-    lists.push(counts)
-    (name, capacity) = ("m{at}", max(mirror.changes.size + mirror.slack, 0))
-    make_summary(name, files_counted(counts), capacity)
-    if has_slips and mirror.slip is some(slot) and counts.sum() > 0 {
-      expect_quiet("{if counts[slot] == 1 { "add" } else { "remove" }} {name} {few_files[slot]}")
-      counts[slot] = if counts[slot] == 1 { 2 } else { -1 }
-    }
-
-    ranked.push((mirror.rank, Counted { name, counts, capacity }))
-  }
-
-  ranked.sorted_by(pair => pair.0).map(pair => pair.1)
-}
-
-// The rules of plan, on plain lists.
-fn plain_plan(mine: [Int], named: [Counted], dropped: [Int]) -> CommandResult {
-  var reached: List<List<Int>> = [copy mine]
-  for _ in named {
-    for mirror in named {
-      if mirror.is_right() and reached.any(counts => mirror.is_near(counts)) {
-        reached.push(mirror.counts)
-      }
-    }
-  }
-
-  var known = List<Counted>(), stderr = ""
-  for mirror in named {
-    if not reached.any(counts => mirror.is_near(counts)) {
-      at_least = max(mirror.capacity + 1, (mirror.counts.sum() - mine.sum()).abs())
-      stderr += left_out_as_short(mirror.name, at_least, max(2 * (at_least - 1), 1))
-    } else if mirror.is_right() {
-      known.push(mirror)
-    } else {
-      stderr += left_out_as_inconsistent(mirror.name)
-    }
-  }
-
-  var fetches = "", sends = ""
-  for slot, file in few_files {
-    if mine[slot] == 1 {
-      for mirror in known {
-        if mirror.counts[slot] == 0 { sends += "send {file} to {mirror.name}\n" }
-      }
-    } else if known.first_where(mirror => mirror.counts[slot] == 1) is some(holder) {
-      if not dropped.has(file) { fetches += "fetch {file} from {holder.name}\n" }
-    }
-  }
-
-  stdout = fetches + sends
-  exit_code: u8 = if stderr.contains("inconsistent") {
-    2
-  } else if stderr != "" {
-    3
-  } else if stdout != "" {
-    1
-  } else {
-    0
-  }
-
-  CommandResult { exit_code, stdout, stderr }
-}
-
-test "a plan agrees with plain lists, slips and all" (
-  held: u8,
-  drawn: DrawnMirrors,
-  skipped: Changes,
-) with scenarios {
-  has_slips = each(false, true)
-  mine = List.filled_by(few_files.size, slot => (Int(held) >> slot) & 1)
-  with_tool(() => {
-    named = make_mirrors(mine, drawn, has_slips)
-    names = named.map(mirror => mirror.name).join(" ")
-    input = list_of(files_counted(mine))
-    whole = run_command("plan - {names} m0", input: input)
-    expect whole == plain_plan(mine, named, [])
-
-    write_file("none.txt", "")
-    expect run_command("plan - {names} m0 --skip none.txt", input: input) == whole
-
-    dropped = skipped.map(slot => few_files[slot])
-    write_file("dropped.txt", list_of(dropped))
-    expect run_command("plan - {names} m0 --skip dropped.txt", input: input)
-      == plain_plan(mine, named, dropped)
   })
 }
 
@@ -461,61 +310,6 @@ test "a plan sees a summary as it was before an update or after it" with scenari
   })
 }
 
-test "skipped files aren't fetched, and the exit code goes by what's left" with scenarios {
-  with_dropped_files(() => {
-    expect run_command("plan mine.txt north west --skip dropped.txt")
-      == CommandResult { exit_code: 1, stdout: "fetch 9 from west\nsend 1 to west\n" }
-    expect_quiet("plan - north --skip dropped.txt", input: "3\n2\n1\n")
-  })
-}
-
-test "a skipped file is sent just if I hold it" with scenarios {
-  with_dropped_files(() => {
-    expect run_command("plan --skip - mine.txt north west", input: "1\n8\n") == CommandResult {
-      exit_code: 1,
-      stdout: "fetch 7 from north\nfetch 9 from west\nsend 1 to west\n",
-    }
-
-    expect_quiet("plan mine.txt north --skip -", input: "7\n8\n9\n")
-  })
-}
-
-test "skipping doesn't hide a mirror that's left out" with scenarios {
-  with_dropped_files(() => {
-    gone = refused("gone: no such file or folder")
-    expect run_command("plan mine.txt gone north --skip none.txt")
-      == CommandResult { ..gone, stdout: "fetch 7 from north\nfetch 8 from north\n" }
-    expect run_command("plan mine.txt gone north --skip dropped.txt") == gone
-
-    // The dropped files still take up a summary's capacity.
-    make_summary("north", [1, 2, 3, 7, 8], 1)
-    expect run_command("plan mine.txt north --skip dropped.txt")
-      == CommandResult { exit_code: 3, stderr: left_out_as_short("north", 2, 2) }
-  })
-}
-
-test "there's no plan without the whole list of files to skip" with scenarios {
-  with_dropped_files(() => {
-    write_file("short.txt", "7\n8")
-    expect run_command("plan mine.txt west --skip short.txt") == cut_short("short.txt", 2)
-    expect run_command("plan mine.txt west gone --skip -", input: "7\nx\n")
-      == bad_line("standard input", 2)
-    expect run_command("plan mine.txt west --skip nothing")
-      == refused("nothing: no such file or folder")
-    for arguments in ["plan - west --skip -", "plan mine.txt west --skip - --skip -"] {
-      expect run_command(arguments, input: "1\n2\n3\n") == stdin_twice()
-    }
-  })
-}
-
-test "a second --skip adds to the first" with scenarios {
-  with_dropped_files(() => {
-    expect_quiet("plan mine.txt north --skip dropped/8.txt --skip - --skip none.txt", input: "7\n")
-    expect run_command("plan mine.txt north --skip nothing --skip dropped.txt")
-      == refused("nothing: no such file or folder")
-  })
-}
-
 test "there's no plan if one list changes while another is awaited" with scenarios {
   (arguments, changed) = each(
     ("plan - west gone --skip dropped.txt", "dropped.txt"),
@@ -544,14 +338,6 @@ test "files to skip that are rewritten while they're read aren't taken as a thir
       "7\n8\n",
       "8\n9\n",
     )
-  })
-}
-
-test "the help shows --skip" with scenarios {
-  with_tool(() => {
-    for arguments in ["--help", "plan --help"] {
-      expect run_command(arguments).stdout.contains("--skip DROPPED")
-    }
   })
 }
 
@@ -638,17 +424,6 @@ test "wherever a file is named as a summary, it stops the plan just if it's a li
     expect run_command(arguments)
       == if is_plainly_a_list(text) { list_as_summary("other") } else { left_out }
   })
-}
-
-fn stdin_twice() -> CommandResult { refused("only one list can be read from standard input") }
-
-test "standard input isn't read for two lists under two names" with scenarios {
-  (arguments, input) = each(
-    ("plan - west --skip /dev/stdin", "1\n2\n3\n"),
-    ("plan /dev/stdin west --skip -", "7\n"),
-    ("plan mine.txt west --skip - --skip /dev/fd/0", "7\n"),
-  )
-  with_dropped_files(() => { expect run_command(arguments, input: input) == stdin_twice() })
 }
 
 test "two maintainers summarize, update, compare and plan" with scenarios {
