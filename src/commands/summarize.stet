@@ -30,12 +30,12 @@ pub fn run(source: cli.FileOrDash, out: cli.File, capacity: NewCapacity) {
   list = watch(source, :summarize)
   files = list.read()
 
-  // Checking now saves working out the summary, and reading the whole of a file that may be huge.
+  // This rule is checked twice. Here it saves making the summary, and reading a huge file whole.
   if named_summary.beginning_of(out) is some(beginning) { check_replaceable(out, beginning) }
 
   encoded = summary_file.encode(summary.summarize(files, capacity))
   io.update(out.path(), existing => {
-    // The file may have come since, so this check of the same rule is the one that protects it.
+    // Here it's checked on the very bytes that would be lost, which may have come since.
     if existing is some(saved) and not saved.is_empty() { check_replaceable(out, saved) }
 
     if io.stat(out.path()) != out_at_start { fail changed_meanwhile(out.text(), :summarize) }
