@@ -1,14 +1,20 @@
 # missing-files
 
-Finds exactly which files two mirrors lack, from a short summary of each. A summary of a million
-files that can recover 100 differences is 860 bytes. Given your own list and several mirrors'
-summaries, it plans what to fetch and send.
+This command finds exactly which files two software mirrors lack, without either sending its whole
+list. Each maintainer makes a short *summary* of their list of numbered files, and anyone who has
+both summaries can compare them. A summary of a million files that can recover 100 differences is
+860 bytes. Given your own list and several mirrors' summaries, it can also plan what to fetch and
+send.
 
-## Using it
+## Comparing two mirrors
 
-Build it with `stet build -o tmp/missing-files`, and put that on your PATH. A list has one file
-number on each line, from 0 to 2^63 - 1, in any order. Unless it's empty, it has to end with a line
-feed, or it's refused as one that may be cut short.
+Build the command, and put it on your PATH:
+
+    stet build -o tmp/missing-files
+    export PATH="$PWD/tmp:$PATH"
+
+A *list* is a text file with one file number on each line, in any order. Summarize each mirror's
+list, and compare the summaries. You can run this page's `$` lines in order, in an empty folder.
 
     $ seq 1 1000000 > east.txt
     $ seq 3 1000001 > west.txt
@@ -19,7 +25,21 @@ feed, or it's refused as one that may be cut short.
     west.summary lacks 1
     west.summary lacks 2
 
-Keep a summary up to date without reading the list again:
+A summary's *capacity* is the most differences that it can recover, counting both sides. It's 100
+unless you give `--capacity`, and each one takes 8 bytes. Summaries with different capacities are
+compared at the smaller. If that's too small, no file is listed. Here `-` reads the list from
+standard input:
+
+    $ seq 1 999900 | missing-files summarize - -o north.summary --capacity 60
+    $ missing-files compare east.summary north.summary
+    missing-files: a longer summary is needed, since the lists differ by at least 100 files. Make north.summary again with --capacity 100 or more
+
+Read [Limits and warnings](#limits-and-warnings) before you rely on it.
+
+## Keeping a summary up to date
+
+`add` and `remove` update a summary without reading the list again, and `info` shows its count and
+capacity.
 
     $ missing-files add west.summary 1 2
     $ missing-files remove west.summary 1000001
@@ -27,49 +47,6 @@ Keep a summary up to date without reading the list again:
     $ missing-files info west.summary
     files: 1000000
     capacity: 100
-
-The *capacity* is the most differences that a summary can recover, counting both sides. It's 100
-unless you give `--capacity`, which can be up to 100,000, and each one takes 8 bytes. Summaries with
-different capacities are compared at the smaller. If that's too small, no file is listed:
-
-    $ seq 1 999900 | missing-files summarize - -o north.summary --capacity 60
-    $ missing-files compare east.summary north.summary
-    missing-files: a longer summary is needed, since the lists differ by at least 100 files. Make north.summary again with --capacity 100 or more
-
-It never suggests a capacity over 10,000. If the summaries are too short and that "at least" number
-is over 10,000, it says to send the lists instead. Summaries that are long enough always give their
-answer.
-
-A list with no files, such as a failed pipe gives, doesn't replace a summary that counts any, and
-`summarize` exits with 2. If the mirror really is empty, delete the summary first.
-
-If the list's file or the summary changes while `summarize` is running, what it read may be mixed or
-out of date. So it saves nothing and exits with 2, and you can run it again. A list on standard
-input is taken as it comes.
-
-A file that's named as a summary, but doesn't begin as one does, is refused without being read
-whole, so it can be any size. One that does begin so is read whole, and so is a list. A summary
-that's only read can come through a pipe.
-
-`summarize` replaces a summary or an empty file, and refuses to overwrite anything else.
-
-| Exit code | Meaning |
-|-|-|
-| 0 | It's done. For `compare`, the lists are the same. For `plan`, there's nothing to fetch or send |
-| 1 | The lists differ, and the differences or the plan were printed |
-| 2 | An argument, a list or a summary is bad, or a file couldn't be read or written |
-| 3 | The summaries are too short, so make longer ones or send the lists |
-| 102 | Memory ran out |
-
-**Only `add` a file that the summary doesn't hold, and only `remove` one that it does.** A summary
-is too short to tell. After such a slip, `compare` may list that file wrongly or call the summaries
-inconsistent, until you undo the slip or summarize the list again. If an update was interrupted,
-check the count with `info` before you repeat it. The checks guard against accidents, and not
-against a mirror that lies.
-
-On four cores, summarizing a million files takes 0.2 s at capacity 100, and comparing takes a few
-milliseconds. Both take about 2 s for 2,000 differences. Comparing grows with the square of the
-capacity, so if many thousands of files differ, send the lists.
 
 ## Planning with several mirrors
 
@@ -92,17 +69,11 @@ sent to every mirror that lacks it.
 
 A mirror is *worked out* if it's within its own summary's capacity of your list, or of any mirror
 that's been worked out. Above, north differs from you by 5 files, but from west by only 2. So if
-you're far behind, one long summary lets you use the short ones of the mirrors near it.
-
-Any other mirror is left out, with a line on standard error, and the plan for the rest is still
-printed. The exit code is then 2 if any summary was unreadable, damaged or inconsistent, and 3 if
-they were only too short. After a slip with `add` or `remove`, a summary is left out, where
-`compare` might list the file wrongly. If your list is refused, or its file changes while the plan
-is being made, nothing is listed and the exit code is 2.
+you're far behind, one long summary lets you use the short ones of the mirrors near it. Any other
+mirror is left out, with a line on standard error, and the plan for the rest is still printed.
 
 This loop fetches the files, and adds each one that arrives to your list. Put your own way to reach
-a mirror in place of the `curl`. A plan that has lines never exits with 0, so don't join it to the
-loop with `&&`, or run it under `set -e`.
+a mirror in place of the `curl`.
 
     missing-files plan mine.txt west.summary north.summary > plan.txt
     while read -r action file _ summary; do
@@ -110,14 +81,6 @@ loop with `&&`, or run it under `set -e`.
       curl -fsS -o "files/$file" "https://${summary%.summary}.example/files/$file" < /dev/null &&
         echo "$file" >> mine.txt
     done < plan.txt
-
-A plan for a million files and twenty summaries of capacity 100 takes about 0.4 s. Your list is
-summarized at the largest capacity among them, so one very long summary makes it slower.
-
-Recovering 5,000 differences makes that about 19 s. It's paid once for mirrors that are near one
-another, even if they all send long summaries, and once for a summary that has a slip. Long
-summaries that are out of reach may still slow a plan, since each is tried against your list and
-every mirror that's worked out. At capacity 10,000, each try can take about a second.
 
 ### Skipping files that you dropped
 
@@ -130,21 +93,87 @@ Keep the files that you deleted on purpose in a second list, and give it to `--s
     send 1 to north.summary
     send 2 to north.summary
 
-Their fetches are silently left off, so the exit code is 0 if no line is left and no mirror was left
-out. A file that's in both lists is one that you hold, and is still sent. The files that you dropped
-are still differences from the mirrors that hold them, so a summary's capacity has to cover them.
+Their fetches are silently left off, and the exit code goes by the lines that are left. A file
+that's in both lists is one that you hold, and is still sent. The second list is read as yours is,
+and may be empty. Repeat `--skip` to skip the files of several lists.
 
-The second list is read as yours is, and may be empty. If it's unreadable or refused, or its file
-changes while the plan is being made, nothing is listed and the exit code is 2. You can repeat
-`--skip` for more lists. Only one list, counting your own, can be standard input, or nothing is
-listed and the exit code is 2. The names that count are `-`, `/dev/stdin` and `/dev/fd/0`, spelled
-just so. One pipe under any other name, such as `/proc/self/fd/0` or a link, leaves the second list
-silently empty.
+## Exit codes
 
-Each list needs its own `--skip`, so `--skip dropped/*.txt` names all but the first as summaries.
-With or without `--skip`, a file that's named as a summary counts as a list if its first line that
-isn't blank is a file number. `plan` then names the first such file, lists nothing and exits with 2.
-Any other bad summary, even an empty one, is only left out.
+| Code | Meaning |
+|-|-|
+| 0 | It's done. For `compare`, the lists are the same. For `plan`, there's nothing to fetch or send. |
+| 1 | The lists differ, and the differences or the plan were printed. |
+| 2 | An argument, a list or a summary is bad, or a file couldn't be read or written. |
+| 3 | The summaries are too short, so make longer ones or send the lists. |
+| 102 | Memory ran out. |
+
+If `plan` leaves mirrors out, the code is 2 if any summary was unreadable, damaged or inconsistent,
+and 3 if they were only too short. A plan that has lines never exits with 0, so don't join it to the
+loop above with `&&`, or run it under `set -e`.
+
+## Limits and warnings
+
+The checks guard against accidents, and not against a mirror that lies.
+
+### Lists
+- A file number is from 0 to 2^63 - 1.
+- Unless a list is empty, it has to end with a line feed, or it's refused as one that may be cut
+  short.
+- A list has no count or checksum. One that's cut just after a line feed, or has a changed digit, is
+  read as the numbers that it now has. So is one whose writer died or stalled between two lines.
+- If a list's file changes while `summarize` or `plan` is running, nothing is saved or listed, and
+  the exit code is 2. You can run it again. A list on standard input is taken as it comes.
+
+### Summaries
+- **Only `add` a file that the summary doesn't hold, and only `remove` one that it does.** A summary
+  is too short to tell. After such a *slip*, `compare` may list that file wrongly or call the
+  summaries inconsistent, and `plan` leaves the mirror out, until you undo the slip or summarize the
+  list again. If an update was interrupted, check the count with `info` before you repeat it.
+- An update replaces the summary's file, so a hard link to it still has the old summary.
+- `summarize` replaces a summary or an empty file, and refuses to overwrite anything else. If the
+  summary changes while it's running, it saves nothing and exits with 2.
+- A list with no files, such as a failed pipe gives, doesn't replace a summary that counts any, and
+  `summarize` exits with 2. If the mirror really is empty, delete the summary first.
+- A summary can come through a pipe only if it's just being read.
+
+### Capacity
+- `--capacity` can be up to 100,000.
+- Summarizing again without `--capacity` goes back to 100, whatever the old summary had.
+- No capacity over 10,000 is suggested. If the summaries are too short, and show that more files
+  than that differ, you're told to send the lists instead. Summaries that are long enough always
+  give their answer.
+- A plan's advice goes by your own list, so a mirror that's near another may need less capacity than
+  it's asked for.
+- The files that you skip are still differences from the mirrors that hold them, so a summary's
+  capacity has to cover them.
+
+### Plans
+- **`plan` takes a failed pipe for an empty list,** whether it's yours or one to skip. It may then
+  tell you to fetch files that you hold, or that you dropped.
+- If your list or one to skip is unreadable or refused, nothing is listed and the exit code is 2.
+- The same happens if more than one of the lists is standard input. Only `-`, `/dev/stdin` and
+  `/dev/fd/0` count as standard input, spelled just so. One pipe under any other name, such as
+  `/proc/self/fd/0` or a link, leaves the second list silently empty.
+- Each list needs its own `--skip`, so `--skip dropped/*.txt` names all but the first as summaries.
+  With or without `--skip`, a file that's named as a summary counts as a list if its first line that
+  isn't blank is a file number. `plan` then names the first such file, lists nothing and exits
+  with 2. Any other bad summary, even an empty one, is only left out.
+
+### Time and memory
+These times are for four cores.
+- At capacity 100, summarizing a million files takes 0.2 s, and comparing takes a few milliseconds.
+  Both take about 2 s for 2,000 differences. If many thousands of files differ, send the lists.
+- Comparing grows with the square of the smaller capacity. So a summary of capacity 100,000 is slow
+  to compare with another as long, even if little differs. That takes about 45 s.
+- A plan for a million files and twenty summaries of capacity 100 takes about 0.4 s. Your list is
+  summarized at the largest capacity among them, so one very long summary makes it slower.
+- Recovering 5,000 differences makes that about 19 s. It's paid once for mirrors that are near one
+  another, even if they all send long summaries. But it may be paid again for each summary that has
+  a slip.
+- Long summaries that are out of reach may also slow a plan, since each is tried against your list
+  and every mirror that's worked out. At capacity 10,000, each try can take about a second.
+- A list is read whole into memory, and so is a file that begins as a summary does. Any other file
+  that's named as a summary is refused without that, so it can be any size.
 
 ## How it works
 
@@ -158,10 +187,15 @@ factors its top and bottom (src/roots.stet). Their roots are the files that only
 summary at any capacity, which the remaining ones are then compared with (src/mirrors.stet).
 Factoring is the slow part, so a long summary is first tried, for a few differences, against the
 mirrors that have just been worked out. A ratio that fits also shows which other mirrors would give
-the same finding, and those aren't compared again. The lines come from how each mirror differs from
-your list (src/transfers.stet).
+the same finding, and those aren't compared again (src/trials.stet). The lines come from how each
+mirror differs from your list (src/transfers.stet).
+
+AGENTS.md says where the rest of the code and its tests are.
 
 ## What's proved, checked and tested
+
+What's proved holds for every input, and `stet prove` confirms it. What's only tested has been tried
+on examples and generated inputs, which `stet test --thorough --scripts` runs.
 
 **Proved**
 - If two lists differ by no more than the capacity, then comparing their summaries gives an answer,
@@ -254,7 +288,3 @@ right line for each fetch and send, and that `plan` always finishes without a pa
 - That `summarize` doesn't overwrite other files or wipe a summary with an empty list, and notices a
   list that changes while it runs.
 - That every command treats a huge file that doesn't begin as a summary just as it does a small one.
-
-**Not checked**
-- A list has no count or checksum. One that's cut just after a line feed, or has a changed digit, is
-  read as the numbers that it now has. So is one whose writer died or stalled between two lines.
