@@ -43,6 +43,8 @@ proof fn comparison_is_right(files: [FileNumber], first: Summary, sent: Summary,
   } by {
     real = Differences { first_lacks: not_in(truth, files), second_lacks: not_in(files, truth) }
     reconcile.truth_accounts_for(files, truth, first, sent, real)
+
+    // So there's an answer, and only the true one can have passed the checks.
     if reconcile.fit(first, sent, limit) returns fitted
         and reconcile.factor(fitted, first, sent) returns found {
       prove every file: FileNumber {
