@@ -164,7 +164,7 @@ These times are for four cores.
 - At capacity 100, summarizing a million files takes 0.2 s, and comparing takes a few milliseconds.
   Both take about 2 s for 2,000 differences. If many thousands of files differ, send the lists.
 - Comparing grows with the square of the smaller capacity. So a summary of capacity 100,000 is slow
-  to compare with another as long, even if little differs. That takes about 45 s.
+  to compare with another as long, even if little differs. That takes about a minute.
 - A plan for a million files and twenty summaries of capacity 100 takes about 0.4 s. Your list is
   summarized at the largest capacity among them, so one very long summary makes it slower.
 - Recovering 5,000 differences makes that about 19 s. It's paid once for mirrors that are near one

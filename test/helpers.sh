@@ -21,5 +21,6 @@ expect_empty() {
 }
 
 expect_line_count() {
-  test "$(wc -l < "$1")" = "$2" || { echo "expected $2 lines in $1, but got: $(cat "$1")" >&2; exit 1; }
+  test "$(wc -l < "$1")" = "$2" ||
+    { echo "expected $2 lines in $1, but got: $(cat "$1")" >&2; exit 1; }
 }
